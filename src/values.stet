@@ -1,0 +1,147 @@
+// The values that scenarios compute with. They never change, so copies share their contents.
+import unicode
+
+// These keep one run from using up the memory or the stack that the other runs need.
+pub const max_weight = 10_000_000
+pub const max_nesting = 200
+
+// How much of a value a report shows on one line.
+const brief_bytes = 160
+
+pub type Value =
+  | nothing
+  | bool(Bool)
+  | number(Int)
+  | text(Frozen<Text>)
+  | list(Frozen<List<Value>>, Bulk)
+  | record(Frozen<Map<Text, Value>>, Bulk)
+
+// The weight counts each value and each byte of text inside a list or a record. It counts shared
+// parts as often as they appear, since that's the work of comparing or showing it.
+pub type Bulk { weight: Size, nesting: Size }
+
+// An operation that made no sense, such as adding a text to a number.
+pub data Mistake { message: Text }
+
+pub fn of_text(take text: Text) -> Value {
+  if text.size >= max_weight { fail too_large() }
+  :text(Frozen.of(text))
+}
+
+pub fn of_list(take items: List<Value>) -> Value {
+  var bulk = Bulk { weight: 1, nesting: 1 }
+  for item in items { bulk.include(item, name: "") }
+  :list(Frozen.of(items), bulk)
+}
+
+pub fn of_record(take fields: Map<Text, Value>) -> Value {
+  var bulk = Bulk { weight: 1, nesting: 1 }
+  for name, value in fields { bulk.include(value, name) }
+  :record(Frozen.of(fields), bulk)
+}
+
+fn Bulk.include(edit self, part: Value, name: Str) {
+  @weight += part.weight() + name.size
+  if @weight > max_weight { fail too_large() }
+  if part is :list(_, inner) | :record(_, inner) { @nesting = max(@nesting, inner.nesting + 1) }
+  if @nesting > max_nesting {
+    fail Mistake { message: "a value is nested more than {max_nesting} deep" }
+  }
+}
+
+pub fn too_large() -> Mistake {
+  Mistake { message: "a value holds more than {max_weight.with_commas()} items and bytes" }
+}
+
+pub fn Value.weight(self) -> Int {
+  match self {
+    :nothing | :bool(_) | :number(_) => 1
+    :text(text) => 1 + text.value.size
+    :list(_, bulk) | :record(_, bulk) => bulk.weight
+  }
+}
+
+// Returns the value as it would be written in a scenario.
+pub fn Value.source(self) -> Text {
+  var out = ""
+  @write(edit out, Int.max_value())
+  out
+}
+
+// Like `source`, but a long value is cut short.
+pub fn Value.brief(self) -> Text {
+  var out = ""
+  @write(edit out, brief_bytes)
+  shorten(out)
+}
+
+pub fn shorten(text: Str) -> Text {
+  if text.size > brief_bytes { "{text.first_bytes(brief_bytes)}..." } else { text }
+}
+
+// May stop early once `out` is longer than `enough`.
+fn Value.write(self, edit out: Text, enough: Int) {
+  match self {
+    :nothing => out.add("none")
+    :bool(truth) => out.add("{truth}")
+    :number(number) => out.add_int(number)
+    :text(text) => out.add(quote(text.value.first_bytes(enough)))
+    :list(items, _) => {
+      out.add("[")
+      for index, item in items.value {
+        if out.size > enough { return }
+        if index > 0 { out.add(", ") }
+        item.write(edit out, enough)
+      }
+
+      out.add("]")
+    }
+    :record(fields, _) => {
+      out.add("\{")
+      var separator = ""
+      for name, value in fields.value {
+        if out.size > enough { return }
+        out.add("{separator}{field_label(name)}: ")
+        value.write(edit out, enough)
+        separator = ", "
+      }
+
+      out.add("}")
+    }
+  }
+}
+
+// Characters that can't be seen are escaped, so that texts which differ look different.
+pub fn quote(text: Str) -> Text {
+  var out = "\""
+  for char in text.chars {
+    match char {
+      '"' => out.add("\\\"")
+      '\\' => out.add("\\\\")
+      '\n' => out.add("\\n")
+      '\r' => out.add("\\r")
+      '\t' => out.add("\\t")
+      else => if is_visible(char) {
+        out.push_char(char)
+      } else {
+        out.add("\\u\{{Int(char).hex(1)}}")
+      }
+    }
+  }
+
+  out + "\""
+}
+
+fn is_visible(char: Char) -> Bool {
+  unicode.is_printable(char) and not unicode.is_default_ignorable(char)
+}
+
+pub const word_bytes = ascii_set_where(c => c is 'a'..='z' | 'A'..='Z' | '0'..='9' | '_')
+
+pub fn is_word(text: Str) -> Bool {
+  text.get(0) is some(first) and not first.is_digit() and text.skip(0, word_bytes) == text.size
+}
+
+pub fn field_label(name: Str) -> Text {
+  if is_word(name) { name } else { quote(name) }
+}
