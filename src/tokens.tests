@@ -1,0 +1,34 @@
+fn spellings(source: Str) -> Text { split(source).map(token => token.spelling).join(" ").trim() }
+
+test spellings {
+  ""                      => ""
+  "a<=b+=1_000 # comment" => "a <= b += 1_000"
+  `f("# a \" b",..)`      => `f ( "# a \" b" , .. )`
+  "\u{feff}a\r\nb"        => "a b"
+}
+
+test "tokens know their places" {
+  tokens = split("\n  \"é\" 1_0")
+  expect tokens[0].starts_line and tokens[0].at == Position { line: 2, column: 3 }
+  expect not tokens[1].starts_line and tokens[1].at == Position { line: 2, column: 7 }
+  expect tokens[1].kind == :number(10) and tokens[2].kind == :end
+}
+
+fn complaint(source: Str) -> Text {
+  _ = split(source) catch e { return "{e.at.column}: {e.message}" }
+  "accepted"
+}
+
+test complaint {
+  `a "b`                => "3: this text has no closing quote"
+  "a ; b"               => `3: unexpected character ";"`
+  "1.5"                 => "1: numbers are whole, so count in a smaller unit, such as cents"
+  "9223372036854775807" => "accepted"
+  "9223372036854775808" => "1: `9223372036854775808` isn't a number that fits in 64 bits"
+  "3x"                  => "1: `3x` isn't a number that fits in 64 bits"
+  `"\u{d800}"`          => `1: a \ in a text is followed by n, r, t, ", \ or u{hex}`
+}
+
+test "any quoted text reads back the same" (text: Text) {
+  expect split(values.quote(text))[0].kind == :text(text)
+}
