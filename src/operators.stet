@@ -71,6 +71,15 @@ pub fn Comparison.apply(self, left: Value, right: Value) -> Bool {
   @holds(left, right) else fail misused(@symbol, left, right)
 }
 
+// Returns roughly how many items and bytes the comparison may have to look at.
+pub fn Comparison.work(self, left: Value, right: Value) -> Int {
+  match (self, left) {
+    (:contains, :record(_, _)) => right.weight()
+    (:contains, _) => left.weight()
+    else => min(left.weight(), right.weight())
+  }
+}
+
 pub fn is_below(left: Value, right: Value) -> Bool? {
   match (left, right) {
     (:number(a), :number(b)) => a < b

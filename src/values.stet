@@ -49,6 +49,10 @@ fn Bulk.include(edit self, part: Value, name: Str) {
   }
 }
 
+pub fn not_a(wanted: Str, value: Value) -> Mistake {
+  Mistake { message: "needed {wanted}, but got {value.brief()}" }
+}
+
 pub fn too_large() -> Mistake {
   Mistake { message: "a value holds more than {max_weight.with_commas()} items and bytes" }
 }
@@ -58,6 +62,19 @@ pub fn Value.weight(self) -> Int {
     :nothing | :bool(_) | :number(_) => 1
     :text(text) => 1 + text.value.size
     :list(_, bulk) | :record(_, bulk) => bulk.weight
+  }
+}
+
+// Like `weight`, but leaves out what's inside the parts, which a copy shares.
+pub fn Value.width(self) -> Int {
+  match self {
+    :list(items, _) => items.value.size
+    :record(fields, _) => {
+      var width = 0
+      for name, _ in fields.value { width += 1 + name.size }
+      width
+    }
+    else => @weight()
   }
 }
 
