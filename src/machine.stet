@@ -1,7 +1,7 @@
 // Runs a scenario's code. A Machine holds all that the code can change, and serves one run.
 import ./operators
 import ./operators { Arithmetic, Comparison }
-import ./syntax { Expression }
+import ./syntax { Assignment, Branch, Expression, Statement }
 import ./values { Mistake, Value }
 
 // This many levels of expressions, and as many of blocks, fit on the stack.
@@ -10,7 +10,19 @@ const max_levels = 4000
 // Copying or comparing this many items or bytes counts as one step.
 const items_per_step = 10
 
-pub type Machine { max_steps: Size, steps: Size = 0, variables: Map<Text, Value> = Map() }
+pub type Machine {
+  max_steps: Size,
+  steps: Size = 0,
+  line: Int = 0,
+  // Names were checked before the run, and none hides another, so blocks need no scopes here.
+  variables: Map<Text, Value> = Map(),
+}
+
+// What `fail` raises. It's the only failure that a scenario's code can catch.
+data Raised { value: Value }
+
+// Where a statement sends control.
+type Flow = onward | stop_loop | next_round
 
 pub fn Machine.new(max_steps: Size) -> Machine { Machine { max_steps } }
 
@@ -30,13 +42,106 @@ fn Machine.built(edit self, take value: Value) -> Value {
   value
 }
 
+fn Machine.run_block(edit self, statements: [Statement]) -> Flow {
+  max_depth max_levels
+
+  for statement in statements {
+    flow = @execute(statement)
+    if flow is not :onward { return flow }
+  }
+
+  :onward
+}
+
+fn Machine.execute(edit self, statement: Statement) -> Flow {
+  @line = statement.at.line
+  @spend(0)
+  match statement.action {
+    :define(name, value) => @set(name.text, @evaluate(value))
+    :assign(assignment) => @assign(assignment)
+    :branch(branches, otherwise) => return @run_branch(branches, otherwise)
+    :for_each(name, list, body) => return @run_for(name.text, @evaluate(list), body)
+    :repeat(condition, body) => return @run_while(condition, body)
+    :stop_loop => return :stop_loop
+    :next_round => return :next_round
+    :raise(value) => fail Raised { value: @evaluate(value) }
+    :attempt(body, caught, handler) => return @run_attempt(body, caught.text, handler)
+  }
+
+  :onward
+}
+
+fn Machine.run_branch(edit self, branches: [Branch], otherwise: [Statement]) -> Flow {
+  for branch in branches {
+    @line = branch.line
+    if @is_true(branch.condition) { return @run_block(branch.body) }
+  }
+
+  @run_block(otherwise)
+}
+
+fn Machine.run_for(edit self, name: Str, list: Value, body: [Statement]) -> Flow {
+  for item in list.items() {
+    @spend(0)
+    @set(name, item)
+    match @run_block(body) {
+      :onward | :next_round => {}
+      :stop_loop => break
+    }
+  }
+
+  :onward
+}
+
+fn Machine.run_while(edit self, condition: Expression, body: [Statement]) -> Flow {
+  line = @line
+  while @is_true(condition) {
+    match @run_block(body) {
+      :onward | :next_round => @line = line
+      :stop_loop => break
+    }
+  }
+
+  :onward
+}
+
+fn Machine.run_attempt(edit self, body: [Statement], caught: Str, handler: [Statement]) -> Flow {
+  @run_block(body) catch Raised(raised) {
+    @set(caught, raised.value)
+    @run_block(handler)
+  }
+}
+
+fn Machine.variable(self, name: Str) -> Value {
+  @variables.get(name) else panic("names are checked before a run")
+}
+
+fn Machine.set(edit self, name: Str, take value: Value) { @variables[name] = value }
+
+fn Machine.assign(edit self, assignment: Assignment) {
+  keys = @evaluate_all(assignment.keys)
+  var value = @evaluate(assignment.value)
+
+  // The variable, and then each part on the way down to the one that changes.
+  var path: List<Value> = [@variable(assignment.name.text)]
+  for index, key in keys {
+    // Plain `=` may add a field, so it doesn't look up the last key.
+    is_last = index == keys.size - 1
+    if not is_last or assignment.operator is not none { path.push(@part(path[index], key)) }
+  }
+
+  if assignment.operator is some(operator) { value = @calculate(path[keys.size], operator, value) }
+  for index, key in reverse keys { value = @built(operators.with_part(path[index], key, value)) }
+  @set(assignment.name.text, value)
+}
+
 fn Machine.evaluate(edit self, expression: Expression) -> Value {
   max_depth max_levels
 
   @spend(0)
   match expression {
     :literal(value) => value
-    :variable(name) => @variables.get(name.text) else panic("names are checked before a run")
+    :variable(name) => @variable(name.text)
     :list(items) => values.of_list(@evaluate_all(items))
     :record(fields) => {
       var found = Map<Text, Value>()

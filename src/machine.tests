@@ -1,5 +1,7 @@
 import ./expressions
+import ./statements
 import ./token_reader { Reader }
+import ./tokens { SourceError }
 
 fn value_of(source: Str) -> Text {
   var input = Reader(source), machine = Machine(max_steps: 100_000)
@@ -32,4 +34,47 @@ test value_of {
   `{a: 1}.b`                         => `{a: 1} has no field "b"`
   "0" + "+1".repeat(20_000)          => "20000"
   "0" + "+1".repeat(60_000)          => "still running after 100,000 steps (--max-steps)"
+}
+
+// Runs statements, with `;` for each line break, and returns what they leave in x.
+fn final_x(source: Str) -> Text {
+  var input = Reader("\{ {source.replace(";", "\n")} }"), machine = Machine(max_steps: 100_000)
+  body = statements.block(edit input) catch SourceError(error) { return error.message }
+  _ = machine.run_block(body) catch e {
+    return match e {
+      Mistake(mistake) => "line {machine.line}: {mistake.message}"
+      Raised(raised) => "line {machine.line}: failed with {raised.value.source()}"
+      TooDeep(_) => "too deep"
+    }
+  }
+
+  machine.variable("x").source()
+}
+
+test "variables and their parts can be assigned to" {
+  expect final_x("let x = 1; x += 4; x -= 2") == "3"
+  expect final_x(`let x = {a: [1, 2]}; x.a[1] += 5; x["b"] = 0`) == `{a: [1, 7], b: 0}`
+  expect final_x("let x = [1]; let y = x; y[0] = 2") == "[1]"
+  expect final_x(`let x = {}; x.a += 1`) == `line 2: {} has no field "a"`
+  expect final_x("let x = 1; x + 1 = 2") == "only a variable or a part of one can be assigned to"
+  expect final_x("let x = 1 x = 2") == "expected the end of the line, but found `x`"
+}
+
+test "the first true branch is taken" (n: u8) {
+  source = "let x = {n};" + `if x < 5 { x = "a" } else if x < 9 { x = "b" }; else { x = "c" }`
+  expect final_x(source) == if n < 5 { `"a"` } else if n < 9 { `"b"` } else { `"c"` }
+}
+
+test "loops can skip a round and stop early" {
+  body = `if n == 2 { continue }; if n == 4 { break }; x += [n]`
+  expect final_x("let x = []; for n in [1, 2, 3, 4, 5] \{ {body} }") == "[1, 3]"
+  expect final_x("let x = []; let n = 0; while true \{ n += 1; {body} }") == "[1, 3]"
+  expect final_x(`for x in 3 {}`) == "line 1: needed a list, but got 3"
+  expect final_x(`while true {}`) == "line 1: still running after 100,000 steps (--max-steps)"
+}
+
+test "`try` catches what `fail` raises, and no mistake" {
+  expect final_x(`let x = [1]; try { x += [2]; fail 3; x = 0 } catch e { x += [e] }`) == "[1, 2, 3]"
+  expect final_x(`try { fail 1 } catch e {; fail e + 1 }`) == "line 2: failed with 2"
+  expect final_x(`try { let x = 1 / 0 } catch e {}`) == "line 1: 1 / 0 divides by zero"
 }

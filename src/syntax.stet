@@ -19,3 +19,21 @@ pub type Expression =
   | opposite(Expression)
   | all(List<Expression>)
   | either(List<Expression>)
+
+pub data Statement { at: Position, action: Action }
+
+pub type Action =
+  | define(Name, Expression)
+  | assign(Assignment)
+  | branch(List<Branch>, otherwise: List<Statement>)
+  | for_each(Name, Expression, body: List<Statement>)
+  | repeat(condition: Expression, body: List<Statement>)
+  | stop_loop
+  | next_round
+  | raise(Expression)
+  | attempt(body: List<Statement>, caught: Name, handler: List<Statement>)
+
+// `name[key][key] = value`, with an operator for `+=` and `-=`.
+pub data Assignment { name: Name, keys: List<Expression>, operator: Arithmetic?, value: Expression }
+
+pub data Branch { line: Int, condition: Expression, body: List<Statement> }

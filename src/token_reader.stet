@@ -43,8 +43,12 @@ pub fn Reader.word(edit self, wanted: Str) -> Name {
   name
 }
 
+pub fn Reader.sees_name(self) -> Bool {
+  @peek().kind is :word and not reserved.has(@peek().spelling)
+}
+
 pub fn Reader.name(edit self, wanted: Str) -> Name {
-  if reserved.has(@peek().spelling) { fail @unexpected(wanted) }
+  if not @sees_name() { fail @unexpected(wanted) }
   @word(wanted)
 }
 
@@ -61,6 +65,18 @@ pub fn Reader.has_item(edit self, is_first: Bool, closer: Str) -> Bool {
   if is_first { return true }
   if not @eat(",") { fail @unexpected("`,` or `{closer}`") }
   not @eat(closer)
+}
+
+pub fn Reader.eat_closing_brace(edit self) -> Bool {
+  if @peek().kind is :end { fail @unexpected("`}`") }
+  @eat("}")
+}
+
+// A statement or a declaration ends with its line, or with its block.
+pub fn Reader.is_at_line_end(self) -> Bool { @peek().starts_line or @sees("}") }
+
+pub fn Reader.end_line(self) {
+  if not @is_at_line_end() { fail @unexpected("the end of the line") }
 }
 
 pub fn Reader.error(self, message: Str) -> SourceError { SourceError { at: @peek().at, message } }

@@ -57,6 +57,11 @@ pub fn too_large() -> Mistake {
   Mistake { message: "a value holds more than {max_weight.with_commas()} items and bytes" }
 }
 
+pub fn Value.items(self) -> [Value] {
+  :list(items, _) = self else fail not_a("a list", self)
+  items.value
+}
+
 pub fn Value.weight(self) -> Int {
   match self {
     :nothing | :bool(_) | :number(_) => 1

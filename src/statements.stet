@@ -1,0 +1,83 @@
+// Parses statements and blocks.
+import ./expressions
+import ./operators { Arithmetic }
+import ./syntax { Action, Assignment, Branch, Expression, Statement, max_source_nesting }
+import ./token_reader { Reader }
+import ./tokens { SourceError }
+
+pub fn block(edit input: Reader) -> List<Statement> {
+  max_depth max_source_nesting
+
+  input.demand("\{")
+  var statements = List<Statement>()
+  while not input.eat_closing_brace() { statements.push(parse(edit input)) }
+  statements
+}
+
+pub fn parse(edit input: Reader) -> Statement {
+  statement = Statement { at: copy input.peek().at, action: action(edit input) }
+  input.end_line()
+  statement
+}
+
+fn action(edit input: Reader) -> Action {
+  if input.eat("let") {
+    name = input.name("a variable's name")
+    input.demand("=")
+    return :define(name, expressions.parse(edit input))
+  }
+
+  if input.eat("for") {
+    name = input.name("a variable's name")
+    input.demand("in")
+    return :for_each(name, expressions.parse(edit input), block(edit input))
+  }
+
+  if input.eat("try") {
+    body = block(edit input)
+    input.demand("catch")
+    return :attempt(body, input.name("a name for the failure"), block(edit input))
+  }
+
+  if input.eat("if") { return branches(edit input) }
+  if input.eat("while") {
+    return :repeat(expressions.parse(edit input), block(edit input))
+  }
+
+  if input.eat("break") { return :stop_loop }
+  if input.eat("continue") { return :next_round }
+  if input.eat("fail") { return :raise(expressions.parse(edit input)) }
+  assignment(edit input)
+}
+
+fn branches(edit input: Reader) -> Action {
+  var found = List<Branch>()
+  loop {
+    line = input.peek().at.line
+    found.push(Branch { line, condition: expressions.parse(edit input), body: block(edit input) })
+    if not input.eat("else") { return :branch(found, []) }
+    if not input.eat("if") { return :branch(found, block(edit input)) }
+  }
+}
+
+fn assignment(edit input: Reader) -> Action {
+  if not input.sees_name() { fail input.unexpected("a statement") }
+  at = input.peek().at
+  target = expressions.parse(edit input)
+  var operator: Arithmetic? = none
+  if input.eat("+=") {
+    operator = :add
+  } else if input.eat("-=") {
+    operator = :subtract
+  } else if not input.eat("=") {
+    fail SourceError { at, message: "this value isn't used" }
+  }
+
+  (name, keys) = match target {
+    :variable(name) => (name, List<Expression>())
+    :part(:variable(name), keys) => (name, keys)
+    else => fail SourceError { at, message: "only a variable or a part of one can be assigned to" }
+  }
+
+  :assign(Assignment { name, keys, operator, value: expressions.parse(edit input) })
+}
