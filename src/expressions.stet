@@ -108,7 +108,8 @@ fn primary(edit input: Reader) -> Expression {
     return inner
   }
 
-  :variable(input.name("a value"))
+  name = input.name("a value")
+  if input.eat_on_this_line("(") { :call(name, items(edit input, ")")) } else { :variable(name) }
 }
 
 fn items(edit input: Reader, closer: Str) -> List<Expression> {

@@ -1,7 +1,7 @@
 // Runs a scenario's code. A Machine holds all that the code can change, and serves one run.
 import ./operators
 import ./operators { Arithmetic, Comparison }
-import ./syntax { Assignment, Branch, Expression, Statement }
+import ./syntax { Assignment, Branch, Expression, Function, Program, Statement }
 import ./values { Mistake, Value }
 
 // This many levels of expressions, and as many of blocks, fit on the stack.
@@ -11,8 +11,17 @@ const max_levels = 4000
 const items_per_step = 10
 
 pub type Machine {
+  program: read Program,
   max_steps: Size,
   steps: Size = 0,
+  // The function that's running, or the scenario itself.
+  frame: Frame = Frame {},
+  // A failure leaves these as they are, to show where it happened.
+  callers: List<Frame> = [],
+}
+
+type Frame {
+  function: Text? = none,
   line: Int = 0,
   // Names were checked before the run, and none hides another, so blocks need no scopes here.
   variables: Map<Text, Value> = Map(),
@@ -22,9 +31,9 @@ pub type Machine {
 data Raised { value: Value }
 
 // Where a statement sends control.
-type Flow = onward | stop_loop | next_round
+type Flow = onward | stop_loop | next_round | returned(Value)
 
-pub fn Machine.new(max_steps: Size) -> Machine { Machine { max_steps } }
+pub fn Machine.new(program: Program, max_steps: Size) -> Machine { Machine { program, max_steps } }
 
 // Counts a step that handles this many items or bytes.
 fn Machine.spend(edit self, items: Int) {
@@ -54,7 +63,7 @@ fn Machine.run_block(edit self, statements: [Statement]) -> Flow {
 }
 
 fn Machine.execute(edit self, statement: Statement) -> Flow {
-  @line = statement.at.line
+  @frame.line = statement.at.line
   @spend(0)
   match statement.action {
     :define(name, value) => @set(name.text, @evaluate(value))
@@ -62,6 +71,8 @@ fn Machine.execute(edit self, statement: Statement) -> Flow {
     :branch(branches, otherwise) => return @run_branch(branches, otherwise)
     :for_each(name, list, body) => return @run_for(name.text, @evaluate(list), body)
     :repeat(condition, body) => return @run_while(condition, body)
+    :perform(call) => _ = @evaluate(call)
+    :give(value) => return :returned(@evaluate(value))
     :stop_loop => return :stop_loop
     :next_round => return :next_round
     :raise(value) => fail Raised { value: @evaluate(value) }
@@ -73,7 +84,7 @@ fn Machine.execute(edit self, statement: Statement) -> Flow {
 
 fn Machine.run_branch(edit self, branches: [Branch], otherwise: [Statement]) -> Flow {
   for branch in branches {
-    @line = branch.line
+    @frame.line = branch.line
     if @is_true(branch.condition) { return @run_block(branch.body) }
   }
 
@@ -87,6 +98,7 @@ fn Machine.run_for(edit self, name: Str, list: Value, body: [Statement]) -> Flow
     match @run_block(body) {
       :onward | :next_round => {}
       :stop_loop => break
+      :returned(value) => return :returned(value)
     }
   }
 
@@ -94,11 +106,12 @@ fn Machine.run_for(edit self, name: Str, list: Value, body: [Statement]) -> Flow
 }
 
 fn Machine.run_while(edit self, condition: Expression, body: [Statement]) -> Flow {
-  line = @line
+  line = @frame.line
   while @is_true(condition) {
     match @run_block(body) {
-      :onward | :next_round => @line = line
+      :onward | :next_round => @frame.line = line
       :stop_loop => break
+      :returned(value) => return :returned(value)
     }
   }
 
@@ -106,17 +119,40 @@ fn Machine.run_while(edit self, condition: Expression, body: [Statement]) -> Flo
 }
 
 fn Machine.run_attempt(edit self, body: [Statement], caught: Str, handler: [Statement]) -> Flow {
+  depth = @callers.size
   @run_block(body) catch Raised(raised) {
+    @return_to(depth)
     @set(caught, raised.value)
     @run_block(handler)
   }
 }
 
-fn Machine.variable(self, name: Str) -> Value {
-  @variables.get(name) else panic("names are checked before a run")
+fn Machine.call(edit self, name: Str, arguments: [Value]) -> Value {
+  function = @program.functions.get(name) else panic("names are checked before a run")
+  @call_function(function, arguments)
 }
 
-fn Machine.set(edit self, name: Str, take value: Value) { @variables[name] = value }
+fn Machine.call_function(edit self, function: Function, arguments: [Value]) -> Value {
+  var frame = Frame { function: function.name.text, line: function.name.at.line }
+  for index, parameter in function.parameters { frame.variables[parameter.text] = arguments[index] }
+  depth = @callers.size
+  caller = replace(edit @frame, frame)
+  @callers.push(caller)
+  flow = @run_block(function.body)
+  @return_to(depth)
+  if flow is :returned(value) { value } else { :nothing }
+}
+
+// Goes back to the frame that had this many callers.
+fn Machine.return_to(edit self, depth: Size) {
+  while @callers.size > depth and @callers.pop() is some(caller) { @frame = caller }
+}
+
+fn Machine.variable(self, name: Str) -> Value {
+  @frame.variables.get(name) else panic("names are checked before a run")
+}
+
+fn Machine.set(edit self, name: Str, take value: Value) { @frame.variables[name] = value }
 
 fn Machine.assign(edit self, assignment: Assignment) {
   keys = @evaluate_all(assignment.keys)
@@ -164,6 +200,7 @@ fn Machine.evaluate(edit self, expression: Expression) -> Value {
     :opposite(operand) => :bool(not @is_true(operand))
     :all(operands) => :bool(operands.all(operand => @is_true(operand)))
     :either(operands) => :bool(operands.any(operand => @is_true(operand)))
+    :call(name, arguments) => @call(name.text, @evaluate_all(arguments))
   }
 }
 

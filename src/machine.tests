@@ -1,10 +1,27 @@
 import ./expressions
+import ./parser
 import ./statements
 import ./token_reader { Reader }
 import ./tokens { SourceError }
 
+const functions = `
+  fn double(n) = n * 2
+  fn nothing() { return }
+  fn first_even(numbers) {
+    for n in numbers {
+      while n % 2 == 0 { return n }
+    }
+    fail "no even number"
+  }
+  fn deeper(n) {
+    if n == 0 { return 0 }
+    return 1 + deeper(n - 1)
+  }
+  `
+
 fn value_of(source: Str) -> Text {
-  var input = Reader(source), machine = Machine(max_steps: 100_000)
+  program = parser.parse(functions)
+  var input = Reader(source), machine = Machine(program, max_steps: 100_000)
   expression = expressions.parse(edit input)
   machine.evaluate(expression).source() catch Mistake(mistake) { mistake.message }
 }
@@ -38,12 +55,14 @@ test value_of {
 
 // Runs statements, with `;` for each line break, and returns what they leave in x.
 fn final_x(source: Str) -> Text {
-  var input = Reader("\{ {source.replace(";", "\n")} }"), machine = Machine(max_steps: 100_000)
+  program = parser.parse(functions)
+  var input = Reader("\{ {source.replace(";", "\n")} }")
+  var machine = Machine(program, max_steps: 100_000)
   body = statements.block(edit input) catch SourceError(error) { return error.message }
   _ = machine.run_block(body) catch e {
     return match e {
-      Mistake(mistake) => "line {machine.line}: {mistake.message}"
-      Raised(raised) => "line {machine.line}: failed with {raised.value.source()}"
+      Mistake(mistake) => "line {machine.frame.line}: {mistake.message}"
+      Raised(raised) => "line {machine.frame.line}: failed with {raised.value.source()}"
       TooDeep(_) => "too deep"
     }
   }
@@ -77,4 +96,20 @@ test "`try` catches what `fail` raises, and no mistake" {
   expect final_x(`let x = [1]; try { x += [2]; fail 3; x = 0 } catch e { x += [e] }`) == "[1, 2, 3]"
   expect final_x(`try { fail 1 } catch e {; fail e + 1 }`) == "line 2: failed with 2"
   expect final_x(`try { let x = 1 / 0 } catch e {}`) == "line 1: 1 / 0 divides by zero"
+}
+
+test "functions return values, and have their own variables" {
+  expect value_of("[double(double(3)), nothing(), first_even([1, 4, 6])]") == "[12, none, 4]"
+  expect final_x("let n = 1; let x = double(5) + n") == "11"
+  expect final_x("let x = first_even([1])") == `line 7: failed with "no even number"`
+}
+
+test "catching a function's failure brings back the catcher's variables" {
+  expect final_x(`let x = "a: "; try { double(first_even([])) } catch e { x += e }`)
+    == `"a: no even number"`
+}
+
+test "recursion goes a thousand deep, and stops before the stack runs out" {
+  expect value_of("deeper(1000)") == "1000"
+  expect final_x("let x = deeper(-1)") == "too deep"
 }

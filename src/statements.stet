@@ -47,7 +47,13 @@ fn action(edit input: Reader) -> Action {
   if input.eat("break") { return :stop_loop }
   if input.eat("continue") { return :next_round }
   if input.eat("fail") { return :raise(expressions.parse(edit input)) }
-  assignment(edit input)
+  if input.eat("return") {
+    return :give(
+      if input.is_at_line_end() { :literal(:nothing) } else { expressions.parse(edit input) }
+    )
+  }
+
+  call_or_assignment(edit input)
 }
 
 fn branches(edit input: Reader) -> Action {
@@ -60,10 +66,11 @@ fn branches(edit input: Reader) -> Action {
   }
 }
 
-fn assignment(edit input: Reader) -> Action {
+fn call_or_assignment(edit input: Reader) -> Action {
   if not input.sees_name() { fail input.unexpected("a statement") }
   at = input.peek().at
   target = expressions.parse(edit input)
+  if target is :call(_, _) and input.is_at_line_end() { return :perform(target) }
   var operator: Arithmetic? = none
   if input.eat("+=") {
     operator = :add

@@ -8,6 +8,10 @@ pub const max_source_nesting = 100
 
 pub data Name { text: Text, at: Position }
 
+pub data Program { functions: Map<Text, Function> = Map() }
+
+pub data Function { name: Name, parameters: List<Name>, body: List<Statement> }
+
 pub type Expression =
   | literal(Value)
   | variable(Name)
@@ -19,6 +23,7 @@ pub type Expression =
   | opposite(Expression)
   | all(List<Expression>)
   | either(List<Expression>)
+  | call(Name, arguments: List<Expression>)
 
 pub data Statement { at: Position, action: Action }
 
@@ -28,6 +33,8 @@ pub type Action =
   | branch(List<Branch>, otherwise: List<Statement>)
   | for_each(Name, Expression, body: List<Statement>)
   | repeat(condition: Expression, body: List<Statement>)
+  | perform(Expression)
+  | give(Expression)  // `return`
   | stop_loop
   | next_round
   | raise(Expression)
