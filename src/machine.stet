@@ -1,4 +1,5 @@
 // Runs a scenario's code. A Machine holds all that the code can change, and serves one run.
+import ./builtins { Builtin }
 import ./operators
 import ./operators { Arithmetic, Comparison }
 import ./syntax { Assignment, Branch, Expression, Function, Program, Statement }
@@ -92,7 +93,7 @@ fn Machine.run_branch(edit self, branches: [Branch], otherwise: [Statement]) -> 
 }
 
 fn Machine.run_for(edit self, name: Str, list: Value, body: [Statement]) -> Flow {
-  for item in list.items() {
+  for item in list.as_list() {
     @spend(0)
     @set(name, item)
     match @run_block(body) {
@@ -128,8 +129,10 @@ fn Machine.run_attempt(edit self, body: [Statement], caught: Str, handler: [Stat
 }
 
 fn Machine.call(edit self, name: Str, arguments: [Value]) -> Value {
-  function = @program.functions.get(name) else panic("names are checked before a run")
-  @call_function(function, arguments)
+  if @program.functions.get(name) is some(function) { return @call_function(function, arguments) }
+  builtin = Builtin.from_name(name) else panic("names are checked before a run")
+  @spend(builtin.work(arguments))
+  @built(builtin.apply(arguments))
 }
 
 fn Machine.call_function(edit self, function: Function, arguments: [Value]) -> Value {

@@ -113,3 +113,25 @@ test "recursion goes a thousand deep, and stops before the stack runs out" {
   expect value_of("deeper(1000)") == "1000"
   expect final_x("let x = deeper(-1)") == "too deep"
 }
+
+test "the built-in functions" {
+  expect value_of(`[size("né"), size([1, 2, 3]), size({})]`) == "[2, 3, 0]"
+  expect value_of(`[text("a"), text(["a", 1])]`) == `["a", "[\"a\", 1]"]`
+  expect value_of(`[number("-12"), number("x")]`) == "[-12, none]"
+  expect value_of(`keys({b: 1, a: 2})`) == `["b", "a"]`
+  expect value_of("[range(2, 5), range(5, 2)]") == "[[2, 3, 4], []]"
+  expect value_of(`[slice("éaéa", 1, 3), slice([1, 2, 3], 2, 3)]`) == `["aé", [3]]`
+  expect value_of(`[split("a,,b", ","), split("né", "")]`) == `[["a", "", "b"], ["n", "é"]]`
+  expect value_of(`join(["a", "b"], ", ")`) == `"a, b"`
+  expect value_of(`[sorted([3, 1, 2]), sorted(["b", "a"])]`) == `[[1, 2, 3], ["a", "b"]]`
+  expect value_of("[min(1, 2), min(2, 1), max(1, 2), max(2, 1)]") == "[1, 1, 2, 2]"
+}
+
+test "the built-in functions refuse what they can't do" {
+  expect value_of("size(1)") == "needed a text, a list or a record, but got 1"
+  expect value_of("slice([1], 1, 2)") == "[1] has no slice from 1 to 2"
+  expect value_of(`join([1], "")`) == "needed a text, but got 1"
+  expect value_of("sorted([none, none])") == "can't use `<` on none and none"
+  expect value_of("range(-9223372036854775807, 9223372036854775807)")
+    == "a value holds more than 10,000,000 items and bytes"
+}

@@ -80,7 +80,7 @@ pub fn Comparison.work(self, left: Value, right: Value) -> Int {
   }
 }
 
-pub fn is_below(left: Value, right: Value) -> Bool? {
+fn is_below(left: Value, right: Value) -> Bool? {
   match (left, right) {
     (:number(a), :number(b)) => a < b
     (:text(a), :text(b)) => a.value < b.value

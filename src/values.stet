@@ -57,7 +57,22 @@ pub fn too_large() -> Mistake {
   Mistake { message: "a value holds more than {max_weight.with_commas()} items and bytes" }
 }
 
-pub fn Value.items(self) -> [Value] {
+pub fn Value.as_number(self) -> Int {
+  :number(number) = self else fail not_a("a number", self)
+  number
+}
+
+pub fn Value.as_text(self) -> Str {
+  :text(text) = self else fail not_a("a text", self)
+  text.value
+}
+
+pub fn Value.as_record(self) -> read Map<Text, Value> {
+  :record(fields, _) = self else fail not_a("a record", self)
+  fields.value
+}
+
+pub fn Value.as_list(self) -> [Value] {
   :list(items, _) = self else fail not_a("a list", self)
   items.value
 }
