@@ -2,6 +2,8 @@
 import ./builtins { Builtin }
 import ./operators
 import ./operators { Arithmetic, Comparison }
+import ./outcomes { Location, Outcome, Problem, Stop }
+import ./runs { Run }
 import ./syntax { Assignment, Branch, Expression, Function, Program, Statement }
 import ./values { Mistake, Value }
 
@@ -11,7 +13,7 @@ const max_levels = 4000
 // Copying or comparing this many items or bytes counts as one step.
 const items_per_step = 10
 
-pub type Machine {
+type Machine {
   program: read Program,
   max_steps: Size,
   steps: Size = 0,
@@ -34,7 +36,35 @@ data Raised { value: Value }
 // Where a statement sends control.
 type Flow = onward | stop_loop | next_round | returned(Value)
 
-pub fn Machine.new(program: Program, max_steps: Size) -> Machine { Machine { program, max_steps } }
+// Carries out one run from a clean start. It can't use a port or change its arguments, and there's
+// nothing else that runs could share, so no run can affect another.
+pub fn perform(program: Program, run: Run, max_steps: Size) -> Outcome uses nothing {
+  var machine = Machine { program, max_steps }
+  machine.run_levels(run) catch e {
+    problem = match e {
+      Problem(problem) => problem
+      Mistake(mistake) => Problem { summary: "error: {mistake.message}" }
+      Raised(raised) => Problem { summary: "uncaught failure: {raised.value.brief()}" }
+      TooDeep(_) => Problem { summary: "error: calls are nested too deeply" }
+    }
+
+    return Outcome { stop: Stop { problem, trace: machine.trace() } }
+  }
+
+  Outcome { stop: none }
+}
+
+fn Machine.run_levels(edit self, run: Run) {
+  for level in run.levels { _ = @run_block(level.scenario.setup) }
+}
+
+fn Machine.trace(self) -> List<Location> {
+  var trace = @callers.map(frame => frame.location())
+  trace.push(@frame.location())
+  trace.reversed()
+}
+
+fn Frame.location(self) -> Location { Location { line: @line, function: @function } }
 
 // Counts a step that handles this many items or bytes.
 fn Machine.spend(edit self, items: Int) {
@@ -78,6 +108,7 @@ fn Machine.execute(edit self, statement: Statement) -> Flow {
     :next_round => return :next_round
     :raise(value) => fail Raised { value: @evaluate(value) }
     :attempt(body, caught, handler) => return @run_attempt(body, caught.text, handler)
+    :verify(condition) => @verify(condition)
   }
 
   :onward
@@ -126,6 +157,10 @@ fn Machine.run_attempt(edit self, body: [Statement], caught: Str, handler: [Stat
     @set(caught, raised.value)
     @run_block(handler)
   }
+}
+
+fn Machine.verify(edit self, condition: Expression) {
+  if not @is_true(condition) { fail Problem { summary: "check failed" } }
 }
 
 fn Machine.call(edit self, name: Str, arguments: [Value]) -> Value {

@@ -1,5 +1,6 @@
 import ./expressions
 import ./parser
+import ./runs
 import ./statements
 import ./token_reader { Reader }
 import ./tokens { SourceError }
@@ -21,7 +22,7 @@ const functions = `
 
 fn value_of(source: Str) -> Text {
   program = parser.parse(functions)
-  var input = Reader(source), machine = Machine(program, max_steps: 100_000)
+  var input = Reader(source), machine = Machine { program, max_steps: 100_000 }
   expression = expressions.parse(edit input)
   machine.evaluate(expression).source() catch Mistake(mistake) { mistake.message }
 }
@@ -57,12 +58,13 @@ test value_of {
 fn final_x(source: Str) -> Text {
   program = parser.parse(functions)
   var input = Reader("\{ {source.replace(";", "\n")} }")
-  var machine = Machine(program, max_steps: 100_000)
+  var machine = Machine { program, max_steps: 100_000 }
   body = statements.block(edit input) catch SourceError(error) { return error.message }
   _ = machine.run_block(body) catch e {
     return match e {
       Mistake(mistake) => "line {machine.frame.line}: {mistake.message}"
       Raised(raised) => "line {machine.frame.line}: failed with {raised.value.source()}"
+      Problem(problem) => problem.summary
       TooDeep(_) => "too deep"
     }
   }
@@ -134,4 +136,46 @@ test "the built-in functions refuse what they can't do" {
   expect value_of("sorted([none, none])") == "can't use `<` on none and none"
   expect value_of("range(-9223372036854775807, 9223372036854775807)")
     == "a value holds more than 10,000,000 items and bytes"
+}
+
+fn outcomes_of(source: Str) -> List<Outcome> {
+  program = parser.parse(source)
+  var found = List<Outcome>()
+  runs.visit_all(program, run => found.push(perform(program, run, 100_000)))
+  found
+}
+
+fn verdicts(source: Str) -> List<Text> {
+  outcomes_of(source).map(outcome => outcome.stop?.problem.summary else "pass")
+}
+
+test "each branch gets the setup above it, and nothing from its siblings" {
+  source = `
+    scenario "a" {
+      let log = ["a"]
+      scenario "b" {
+        log += ["b"]
+        scenario "c" {
+          log += ["c"]
+          check log == ["a", "b", "c"]
+        }
+        scenario "d" { while true {} }
+        scenario "e" { check log == ["a", "b"] }
+      }
+      scenario "f" { check log == ["a"] }
+    }
+    `
+  expect verdicts(source)
+    == ["pass", "error: still running after 100,000 steps (--max-steps)", "pass", "pass"]
+}
+
+test "a failed check can't be caught" {
+  expect verdicts(`scenario "a" { try { check false } catch e {} }`) == ["check failed"]
+}
+
+test "a stop is traced from the innermost call" {
+  [outcome] = outcomes_of("fn f() \{\n fail 1\n}\nscenario \"a\" \{ f() }") else panic("one run")
+  expect outcome.stop?.problem.summary == "uncaught failure: 1"
+  expect outcome.stop?.trace
+    == [Location { line: 2, function: "f" }, Location { line: 4, function: none }]
 }

@@ -1,7 +1,7 @@
 // Parses a whole scenario file.
 import ./expressions
 import ./statements
-import ./syntax { Function, Name, Program, Statement, max_source_nesting }
+import ./syntax { Function, Name, Program, Scenario, Statement, max_source_nesting }
 import ./token_reader { Reader }
 import ./tokens { SourceError }
 import ./values { Mistake }
@@ -24,8 +24,10 @@ fn declarations(edit input: Reader) -> Program {
     if input.eat("fn") {
       name = input.name("a function's name")
       declare(edit program.functions, name, function(edit input, name))
+    } else if input.sees("scenario") {
+      program.scenarios.push(scenario(edit input))
     } else {
-      fail input.unexpected("`fn`")
+      fail input.unexpected("`fn` or `scenario`")
     }
 
     input.end_line()
@@ -58,4 +60,26 @@ fn parameter_list(edit input: Reader) -> List<Name> {
   var names = List<Name>()
   while input.has_item(names.is_empty(), ")") { names.push(input.name("a parameter's name")) }
   names
+}
+
+fn scenario(edit input: Reader) -> Frozen<Scenario> {
+  max_depth max_source_nesting
+
+  input.demand("scenario")
+  title = input.eat_text() else fail input.unexpected("a title in quotes")
+  var found = Scenario { title }
+  input.demand("\{")
+  while not input.eat_closing_brace() {
+    if input.sees("scenario") {
+      found.children.push(scenario(edit input))
+    } else if found.children.is_empty() {
+      found.setup.push(statements.parse(edit input))
+    } else {
+      fail input.error("setup goes above the nested scenarios that share it")
+    }
+
+    input.end_line()
+  }
+
+  Frozen.of(found)
 }

@@ -10,3 +10,10 @@ test "functions are declared once, each on its own lines" {
   expect complaint("fn f() \{\n  g()") == "2:6: expected `}`, but found the end of the file"
   expect complaint("fn f() = {"[".repeat(200)}") == "1:110: this is nested more than 100 deep"
 }
+
+test "a scenario has a title, then its setup, then its nested scenarios" {
+  expect complaint("scenario \{}") == "1:10: expected a title in quotes, but found `\{`"
+  expect complaint("scenario \"a\" \{\n scenario \"b\" \{}\n check true\n}")
+    == "3:2: setup goes above the nested scenarios that share it"
+  expect complaint(`scenario "a" {`.repeat(200)) == "1:1401: this is nested more than 100 deep"
+}

@@ -47,6 +47,7 @@ fn action(edit input: Reader) -> Action {
   if input.eat("break") { return :stop_loop }
   if input.eat("continue") { return :next_round }
   if input.eat("fail") { return :raise(expressions.parse(edit input)) }
+  if input.eat("check") { return :verify(expressions.parse(edit input)) }
   if input.eat("return") {
     return :give(
       if input.is_at_line_end() { :literal(:nothing) } else { expressions.parse(edit input) }

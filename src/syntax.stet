@@ -8,7 +8,13 @@ pub const max_source_nesting = 100
 
 pub data Name { text: Text, at: Position }
 
-pub data Program { functions: Map<Text, Function> = Map() }
+pub data Program { functions: Map<Text, Function> = Map(), scenarios: List<Frozen<Scenario>> = [] }
+
+pub data Scenario {
+  title: Text,
+  setup: List<Statement> = [],
+  children: List<Frozen<Scenario>> = [],
+}
 
 pub data Function { name: Name, parameters: List<Name>, body: List<Statement> }
 
@@ -39,6 +45,7 @@ pub type Action =
   | next_round
   | raise(Expression)
   | attempt(body: List<Statement>, caught: Name, handler: List<Statement>)
+  | verify(Expression)  // `check`
 
 // `name[key][key] = value`, with an operator for `+=` and `-=`.
 pub data Assignment { name: Name, keys: List<Expression>, operator: Arithmetic?, value: Expression }

@@ -1,0 +1,14 @@
+// What came of one run.
+
+// Why a run couldn't go on.
+pub data Problem { summary: Text, details: List<Text> = [] }
+
+// The function is none for a line of a scenario.
+pub data Location { line: Int, function: Text? }
+
+// The trace begins with the innermost call.
+pub data Stop { problem: Problem, trace: List<Location> }
+
+pub data Outcome { stop: Stop? }
+
+pub fn Outcome.is_pass(self) -> Bool { @stop is none }
