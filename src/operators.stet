@@ -22,7 +22,7 @@ pub table Comparison | symbol: Str {
 pub fn Arithmetic.apply(self, left: Value, right: Value) -> Value {
   match (self, left, right) {
     (_, :number(a), :number(b)) => :number(@on_numbers(a, b))
-    (:add, :text(a), :text(b)) => values.of_text(a.value + b.value)
+    (:add, :text(a), :text(b)) => values.of_text("{a.value}{b.value}")
     (:add, :list(a, _), :list(b, _)) => values.of_list(a.value + b.value)
     (:add, :record(a, _), :record(b, _)) => {
       var fields = copy a.value
