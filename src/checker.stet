@@ -48,6 +48,11 @@ fn Checker.leave_scope(edit self, outer: Size) {
 
 fn Checker.scenario(edit self, scenario: Scenario) {
   outer = @declared.size
+  if scenario.examples is some(table) {
+    for row in table.rows { @expressions(row.cells) }
+    for column in table.columns { @declare(column) }
+  }
+
   for statement in scenario.setup { @statement(statement, Context {}) }
   for child in scenario.children { @scenario(child.value) }
   @leave_scope(outer)

@@ -40,3 +40,9 @@ test "statements have their places" {
     "3: `check` belongs in a scenario",
   ]
 }
+
+test "a cell sees the outer scenarios' variables, and not its own scenario's" {
+  table = `examples { | a | b |; | x + y | a | }`
+  expect complaints(`scenario "s" { let x = 1; scenario "t" { let y = b; ` + table + "} }")
+    == ["4: there's no variable `y` here", "4: there's no variable `a` here"]
+}

@@ -55,7 +55,14 @@ pub fn perform(program: Program, run: Run, max_steps: Size) -> Outcome uses noth
 }
 
 fn Machine.run_levels(edit self, run: Run) {
-  for level in run.levels { _ = @run_block(level.scenario.setup) }
+  for level in run.levels {
+    if level.row is some(row) and level.scenario.examples is some(table) {
+      @frame.line = row.line
+      for index, column in table.columns { @set(column.text, @evaluate(row.cells[index])) }
+    }
+
+    _ = @run_block(level.scenario.setup)
+  }
 }
 
 fn Machine.trace(self) -> List<Location> {

@@ -179,3 +179,23 @@ test "a stop is traced from the innermost call" {
   expect outcome.stop?.trace
     == [Location { line: 2, function: "f" }, Location { line: 4, function: none }]
 }
+
+test "a row's cells are set before the setup, and a bad one spoils only its own run" {
+  source = `
+    scenario "a" {
+      let base = 10
+      scenario "b" {
+        base += n
+        check base == total
+        examples {
+          | n     | total    |
+          | 1     | base + 1 |
+          | 1 / 0 | 0        |
+          | 2     | 13       |
+          | 2     | 12       |
+        }
+      }
+    }
+    `
+  expect verdicts(source) == ["pass", "error: 1 / 0 divides by zero", "check failed", "pass"]
+}

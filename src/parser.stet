@@ -1,7 +1,9 @@
 // Parses a whole scenario file.
 import ./expressions
 import ./statements
-import ./syntax { Function, Name, Program, Scenario, Statement, max_source_nesting }
+import ./syntax {
+  Expression, Function, Name, Program, Row, Scenario, Statement, Table, max_source_nesting,
+}
 import ./token_reader { Reader }
 import ./tokens { SourceError }
 import ./values { Mistake }
@@ -72,6 +74,12 @@ fn scenario(edit input: Reader) -> Frozen<Scenario> {
   while not input.eat_closing_brace() {
     if input.sees("scenario") {
       found.children.push(scenario(edit input))
+    } else if input.sees("examples") {
+      if found.examples is not none {
+        fail input.error("a scenario has at most one table of examples")
+      }
+
+      found.examples = examples(edit input)
     } else if found.children.is_empty() {
       found.setup.push(statements.parse(edit input))
     } else {
@@ -82,4 +90,51 @@ fn scenario(edit input: Reader) -> Frozen<Scenario> {
   }
 
   Frozen.of(found)
+}
+
+fn examples(edit input: Reader) -> Table {
+  input.demand("examples")
+  input.demand("\{")
+  var columns = List<Name>(), rows = List<Frozen<Row>>()
+  each_cell(edit input, cell => columns.push(cell.name("a column's name")))
+
+  // With no rows, the scenario would silently never run.
+  if input.sees("}") {
+    fail input.error("a table needs at least one row below its column names")
+  }
+
+  while not input.eat_closing_brace() { rows.push(Frozen.of(row(edit input, columns))) }
+  Table { columns, rows }
+}
+
+fn row(edit input: Reader, columns: [Name]) -> Row {
+  at = input.peek().at
+  var cells = List<Expression>(), sources = List<Text>()
+  each_cell(edit input, cell => {
+    start = cell.next
+    cells.push(expressions.parse(edit cell))
+    sources.push(cell.source_since(start))
+  })
+
+  if cells.size != columns.size {
+    wanted = columns.size.with_noun("cell", "cells")
+    fail SourceError { at, message: "each row needs {wanted}, but this has {cells.size}" }
+  }
+
+  var labels = List<Text>()
+  for index, column in columns {
+    labels.push("{column.text} = {values.shorten(sources[index])}")
+  }
+
+  Row { line: at.line, label: labels.join(", "), cells }
+}
+
+// Reads one line of a table, such as `| a | b |`.
+fn each_cell<E>(edit input: Reader, read_cell: fn(edit Reader) fails E) {
+  input.demand("|")
+  loop {
+    read_cell(edit input)
+    if not input.eat_on_this_line("|") { fail input.unexpected("`|` to end the cell, on its line") }
+    if input.is_at_line_end() { return }
+  }
 }

@@ -17,3 +17,15 @@ test "a scenario has a title, then its setup, then its nested scenarios" {
     == "3:2: setup goes above the nested scenarios that share it"
   expect complaint(`scenario "a" {`.repeat(200)) == "1:1401: this is nested more than 100 deep"
 }
+
+fn table_complaint(rows: Str) -> Text {
+  complaint("scenario \"a\" \{ examples \{\n{rows.replace(";", "\n")}\n} }")
+}
+
+test table_complaint {
+  "| a | b |; | 1 | 2 |"   => "accepted"
+  "| a |"                  => "3:1: a table needs at least one row below its column names"
+  "| a | b |;| 1 |"        => "3:1: each row needs 2 cells, but this has 1"
+  "| a |;| 1;| 2 |"        => "4:1: expected `|` to end the cell, on its line, but found `|`"
+  "| a |;| 1 | };examples" => "4:1: a scenario has at most one table of examples"
+}

@@ -12,9 +12,15 @@ pub data Program { functions: Map<Text, Function> = Map(), scenarios: List<Froze
 
 pub data Scenario {
   title: Text,
+  examples: Table? = none,
   setup: List<Statement> = [],
   children: List<Frozen<Scenario>> = [],
 }
+
+pub data Table { columns: List<Name>, rows: List<Frozen<Row>> }
+
+// A row has one cell for each column. Its label is how they were written, as in `a = 1, b = 2`.
+pub data Row { line: Int, label: Text, cells: List<Expression> }
 
 pub data Function { name: Name, parameters: List<Name>, body: List<Statement> }
 

@@ -79,6 +79,17 @@ pub fn Reader.end_line(self) {
   if not @is_at_line_end() { fail @unexpected("the end of the line") }
 }
 
+// Returns what has been read since `next` was `start`, on one line.
+pub fn Reader.source_since(self, start: Size) -> Text {
+  var source = ""
+  for index, token in @tokens[start..@next] {
+    if index > 0 and token.follows_space { source.add(" ") }
+    source.add(token.spelling)
+  }
+
+  source
+}
+
 pub fn Reader.error(self, message: Str) -> SourceError { SourceError { at: @peek().at, message } }
 
 pub fn Reader.unexpected(self, wanted: Str) -> SourceError {
