@@ -1,6 +1,7 @@
 // Finds the mistakes in a parsed file that don't depend on any value, such as a misspelled name.
 // The machine relies on this, and panics at a name that it doesn't know.
 import ./builtins { Builtin }
+import ./patterns { Pattern }
 import ./syntax { Expression, Name, Program, Scenario, Statement }
 import ./tokens { Position, SourceError }
 
@@ -97,7 +98,11 @@ fn Checker.statement(edit self, statement: Statement, context: Context) {
       @block(body, context)
       @block(handler, context, [caught])
     }
-    :perform(value) | :give(value) | :raise(value) | :verify(value) => @expression(value)
+    :perform(value) | :give(value) | :raise(value) | :verify(:holds(value)) => @expression(value)
+    :verify(:matches(subject, pattern) | :raises(subject, pattern)) => {
+      @expression(subject)
+      @pattern(pattern)
+    }
     :stop_loop | :next_round => {}
   }
 }
@@ -139,6 +144,15 @@ fn Checker.expression(edit self, expression: Expression) {
       @call(name, arguments.size)
       @expressions(arguments)
     }
+  }
+}
+
+fn Checker.pattern(edit self, pattern: Pattern<Expression>) {
+  match pattern {
+    :anything => {}
+    :compare(_, operand) => @expression(operand)
+    :list(items, _) => for item in items { @pattern(item) }
+    :record(fields, _) => for (_, field) in fields { @pattern(field) }
   }
 }
 

@@ -1,5 +1,6 @@
-// Parses expressions. The functions go from the loosest operator to the tightest.
+// Parses expressions and patterns. The functions go from the loosest operator to the tightest.
 import ./operators { Arithmetic, Comparison }
+import ./patterns { Pattern }
 import ./syntax { Expression, max_source_nesting }
 import ./token_reader { Reader }
 import ./tokens { SourceError }
@@ -139,4 +140,50 @@ fn field_name(edit input: Reader, edit earlier: Set<Text>) -> Text {
   earlier.add(name)
   input.demand(":")
   name
+}
+
+pub fn pattern(edit input: Reader) -> Pattern<Expression> {
+  max_depth max_source_nesting
+
+  if input.eat("any") { return :anything }
+  if input.eat("[") { return list_pattern(edit input) }
+  if input.eat("\{") { return record_pattern(edit input) }
+  comparison = eat_comparison(edit input) else :equal
+  :compare(comparison, sum(edit input))
+}
+
+// A list or a record whose parts are all exact is read as one value, whose differences from another
+// are easier to explain.
+fn list_pattern(edit input: Reader) -> Pattern<Expression> {
+  var parts = List<Pattern<Expression>>()
+  while input.has_item(parts.is_empty(), "]") {
+    if eat_open_end(edit input, "]") { return :list(parts, true) }
+    parts.push(pattern(edit input))
+  }
+
+  exact = parts.filter_map(part => exact_value(part))
+  if exact.size == parts.size { :compare(:equal, :list(exact)) } else { :list(parts, false) }
+}
+
+fn record_pattern(edit input: Reader) -> Pattern<Expression> {
+  var parts = List<(Text, Pattern<Expression>)>(), names = Set<Text>()
+  while input.has_item(parts.is_empty(), "}") {
+    if eat_open_end(edit input, "}") { return :record(parts, true) }
+    name = field_name(edit input, edit names)
+    parts.push((name, pattern(edit input)))
+  }
+
+  exact = parts.filter_map(((name, part)) => (name, try exact_value(part)))
+  if exact.size == parts.size { :compare(:equal, :record(exact)) } else { :record(parts, false) }
+}
+
+fn eat_open_end(edit input: Reader, closer: Str) -> Bool {
+  if not input.eat("..") { return false }
+  _ = input.eat(",")
+  input.demand(closer)
+  true
+}
+
+fn exact_value(part: Pattern<Expression>) -> Expression? {
+  if part is :compare(:equal, value) { value } else { none }
 }

@@ -1,10 +1,13 @@
 // Runs a scenario's code. A Machine holds all that the code can change, and serves one run.
+part machine_checks
+
 import ./builtins { Builtin }
 import ./operators
 import ./operators { Arithmetic, Comparison }
 import ./outcomes { Location, Outcome, Problem, Stop }
+import ./patterns { Pattern }
 import ./runs { Run }
-import ./syntax { Assignment, Branch, Expression, Function, Program, Statement }
+import ./syntax { Assignment, Branch, Check, Expression, Function, Program, Statement }
 import ./values { Mistake, Value }
 
 // This many levels of expressions, and as many of blocks, fit on the stack.
@@ -115,7 +118,7 @@ fn Machine.execute(edit self, statement: Statement) -> Flow {
     :next_round => return :next_round
     :raise(value) => fail Raised { value: @evaluate(value) }
     :attempt(body, caught, handler) => return @run_attempt(body, caught.text, handler)
-    :verify(condition) => @verify(condition)
+    :verify(check) => @verify(check)
   }
 
   :onward
@@ -164,10 +167,6 @@ fn Machine.run_attempt(edit self, body: [Statement], caught: Str, handler: [Stat
     @set(caught, raised.value)
     @run_block(handler)
   }
-}
-
-fn Machine.verify(edit self, condition: Expression) {
-  if not @is_true(condition) { fail Problem { summary: "check failed" } }
 }
 
 fn Machine.call(edit self, name: Str, arguments: [Value]) -> Value {

@@ -199,3 +199,45 @@ test "a row's cells are set before the setup, and a bad one spoils only its own 
     `
   expect verdicts(source) == ["pass", "error: 1 / 0 divides by zero", "check failed", "pass"]
 }
+
+// Returns what's said about a scenario that has just this check.
+fn checked(check: Str) -> Text {
+  [outcome] = outcomes_of("{functions}\nscenario \"s\" \{ check {check} }") else panic("one run")
+  stop = outcome.stop else return "pass"
+  ([stop.problem.summary] + stop.problem.details).join("; ").trim_prefix("check failed; ")
+}
+
+fn does_match(value: Str, pattern: Str) -> Bool { checked("{value} matches {pattern}") == "pass" }
+
+test does_match {
+  "none", "any"                      => true
+  "4", "2 + 2"                       => true
+  "4", "!= 4"                        => false
+  "4", ">= 4"                        => true
+  `"4"`, ">= 4"                      => false
+  `"abc"`, `contains "b"`            => true
+  "[1, 2]", "[1, any]"               => true
+  "[1, 2]", "[any]"                  => false
+  "[1, 2]", "[1, ..]"                => true
+  "[1, 2]", "[2, ..]"                => false
+  "[1]", "[1, any, ..]"              => false
+  "[]", "[..]"                       => true
+  "1", "[..]"                        => false
+  `{a: 1, b: 2}`, `{b: > 1, a: 1}`   => true
+  `{a: 1, b: 2}`, `{b: any}`         => false
+  `{a: 1, b: [2]}`, `{b: [any], ..}` => true
+  `{a: 1}`, `{b: any, ..}`           => false
+}
+
+test "a check can ask for a failure" {
+  expect checked("first_even([]) fails") == "pass"
+  expect checked(`first_even([]) fails contains "even"`) == "pass"
+  expect checked("first_even([2]) fails") == "expected a failure, got 2"
+  expect checked("first_even([]) fails 1")
+    == `check failed: it's a different failure; expected 1, got "no even number"`
+  expect checked("1 / 0 fails") == "error: 1 / 0 divides by zero"
+}
+
+test "a pattern that nothing could fit is a mistake" {
+  expect checked("1 matches < [2]") == "error: needed a number or a text after `<`, but got [2]"
+}

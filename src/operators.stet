@@ -23,7 +23,7 @@ pub fn Arithmetic.apply(self, left: Value, right: Value) -> Value {
   match (self, left, right) {
     (_, :number(a), :number(b)) => :number(@on_numbers(a, b))
     (:add, :text(a), :text(b)) => values.of_text("{a.value}{b.value}")
-    (:add, :list(a, _), :list(b, _)) => values.of_list(a.value + b.value)
+    (:add, :list(a, _), :list(b, _)) => values.of_list(a.value + copy b.value)
     (:add, :record(a, _), :record(b, _)) => {
       var fields = copy a.value
       for name, value in b.value { fields[name] = value }
@@ -48,6 +48,8 @@ fn Arithmetic.on_numbers(self, a: Int, b: Int) -> Int {
 
   answer else fail Mistake { message: "{a} {@symbol} {b} doesn't fit in 64 bits" }
 }
+
+pub fn Comparison.is_ordering(self) -> Bool { self is :below | :at_most | :above | :at_least }
 
 // Returns none if values of these kinds can't be compared in this way.
 pub fn Comparison.holds(self, left: Value, right: Value) -> Bool? {

@@ -1,7 +1,7 @@
 // Parses statements and blocks.
 import ./expressions
 import ./operators { Arithmetic }
-import ./syntax { Action, Assignment, Branch, Expression, Statement, max_source_nesting }
+import ./syntax { Action, Assignment, Branch, Check, Expression, Statement, max_source_nesting }
 import ./token_reader { Reader }
 import ./tokens { SourceError }
 
@@ -47,7 +47,7 @@ fn action(edit input: Reader) -> Action {
   if input.eat("break") { return :stop_loop }
   if input.eat("continue") { return :next_round }
   if input.eat("fail") { return :raise(expressions.parse(edit input)) }
-  if input.eat("check") { return :verify(expressions.parse(edit input)) }
+  if input.eat("check") { return :verify(check(edit input)) }
   if input.eat("return") {
     return :give(
       if input.is_at_line_end() { :literal(:nothing) } else { expressions.parse(edit input) }
@@ -65,6 +65,13 @@ fn branches(edit input: Reader) -> Action {
     if not input.eat("else") { return :branch(found, []) }
     if not input.eat("if") { return :branch(found, block(edit input)) }
   }
+}
+
+fn check(edit input: Reader) -> Check {
+  subject = expressions.parse(edit input)
+  if input.eat("matches") { return :matches(subject, expressions.pattern(edit input)) }
+  if not input.eat("fails") { return :holds(subject) }
+  :raises(subject, if input.is_at_line_end() { :anything } else { expressions.pattern(edit input) })
 }
 
 fn call_or_assignment(edit input: Reader) -> Action {

@@ -1,6 +1,7 @@
 // The tree that a scenario file is parsed into. Chains such as `a + b + c` are kept as lists, so
 // that a tree is only as deep as its source is nested.
 import ./operators { Arithmetic, Comparison }
+import ./patterns { Pattern }
 import ./tokens { Position }
 import ./values { Value }
 
@@ -51,7 +52,12 @@ pub type Action =
   | next_round
   | raise(Expression)
   | attempt(body: List<Statement>, caught: Name, handler: List<Statement>)
-  | verify(Expression)  // `check`
+  | verify(Check)
+
+pub type Check =
+  | holds(Expression)
+  | matches(Expression, Pattern<Expression>)
+  | raises(Expression, Pattern<Expression>)
 
 // `name[key][key] = value`, with an operator for `+=` and `-=`.
 pub data Assignment { name: Name, keys: List<Expression>, operator: Arithmetic?, value: Expression }

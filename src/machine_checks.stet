@@ -1,0 +1,49 @@
+// Carries out `check` statements.
+part of machine
+
+fn Machine.verify(edit self, check: Check) {
+  match check {
+    :holds(condition) => if not @is_true(condition) { fail Problem { summary: "check failed" } }
+    :matches(subject, pattern) => @demand_fit(@evaluate(subject), @resolve(pattern), "check failed")
+    :raises(subject, pattern) => {
+      @demand_fit(@failure_of(subject), @resolve(pattern), "check failed: it's a different failure")
+    }
+  }
+}
+
+fn Machine.demand_fit(edit self, value: Value, pattern: Pattern<Value>, summary: Str) {
+  @spend(value.weight())
+  if patterns.fits(pattern, value) { return }
+  fail Problem { summary, details: ["expected {patterns.brief(pattern)}, got {value.brief()}"] }
+}
+
+fn Machine.failure_of(edit self, subject: Expression) -> Value {
+  depth = @callers.size
+  value = @evaluate(subject) catch Raised(raised) {
+    @return_to(depth)
+    return raised.value
+  }
+
+  fail Problem { summary: "check failed", details: ["expected a failure, got {value.brief()}"] }
+}
+
+fn Machine.resolve(edit self, pattern: Pattern<Expression>) -> Pattern<Value> {
+  @spend(0)
+  match pattern {
+    :anything => :anything
+    :compare(comparison, operand) => {
+      value = @evaluate(operand)
+
+      // Such a pattern would fit nothing, so forbidding it would silently forbid nothing.
+      if comparison.is_ordering() and value is not :number(_) | :text(_) {
+        fail values.not_a("a number or a text after `{comparison.symbol}`", value)
+      }
+
+      :compare(comparison, value)
+    }
+    :list(items, is_open) => :list(items.map(item => @resolve(item)), is_open)
+    :record(fields, is_open) => {
+      :record(fields.map(((name, field)) => (name, @resolve(field))), is_open)
+    }
+  }
+}

@@ -1,0 +1,59 @@
+// Patterns, which say what a value should look like.
+import ./operators { Comparison }
+import ./values { Value }
+
+// T is an Expression in a parsed file, and a Value once that has been evaluated. An open list or
+// record, written with `..`, may have more than is listed.
+pub type Pattern<T> =
+  | anything
+  | compare(Comparison, T)
+  | list(List<Pattern<T>>, is_open: Bool)
+  | record(List<(Text, Pattern<T>)>, is_open: Bool)
+
+// A value of the wrong kind, such as a text for `< 5`, just doesn't fit.
+pub fn fits(pattern: Pattern<Value>, value: Value) -> Bool {
+  match (pattern, value) {
+    (:anything, _) => true
+    (:compare(comparison, operand), _) => comparison.holds(value, operand) == true
+    (:list(wanted, is_open), :list(items, _)) => {
+      size = items.value.size
+      (size == wanted.size or (is_open and size > wanted.size))
+        and fit_in_turn(wanted, items.value[..wanted.size])
+    }
+    (:record(wanted, is_open), :record(fields, _)) => {
+      (is_open or fields.value.size == wanted.size)
+        and wanted.all(
+          ((name, inner)) => fields.value.get(name) is some(field) and fits(inner, field)
+        )
+    }
+    else => false
+  }
+}
+
+pub fn fit_in_turn(patterns: [Pattern<Value>], items: [Value]) -> Bool {
+  if patterns.size != items.size { return false }
+  for index, pattern in patterns {
+    if not fits(pattern, items[index]) { return false }
+  }
+
+  true
+}
+
+// Returns the pattern as it would be written, cut short if it's long.
+pub fn brief(pattern: Pattern<Value>) -> Text {
+  match pattern {
+    :anything => "any"
+    :compare(:equal, value) => value.brief()
+    :compare(comparison, value) => "{comparison.symbol} {value.brief()}"
+    :list(items, is_open) => bracket("[", items.map(item => brief(item)), is_open, "]")
+    :record(fields, is_open) => {
+      parts = fields.map(((name, field)) => "{values.field_label(name)}: {brief(field)}")
+      bracket("\{", parts, is_open, "}")
+    }
+  }
+}
+
+fn bracket(opener: Str, take parts: List<Text>, is_open: Bool, closer: Str) -> Text {
+  if is_open { parts.push("..") }
+  values.shorten("{opener}{parts.join(", ")}{closer}")
+}
