@@ -2,6 +2,7 @@
 part machine_checks
 
 import ./builtins { Builtin }
+import ./differences
 import ./operators
 import ./operators { Arithmetic, Comparison }
 import ./outcomes { Location, Outcome, Problem, Stop }

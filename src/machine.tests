@@ -241,3 +241,27 @@ test "a check can ask for a failure" {
 test "a pattern that nothing could fit is a mistake" {
   expect checked("1 matches < [2]") == "error: needed a number or a text after `<`, but got [2]"
 }
+
+test "a failed comparison shows its values" {
+  expect checked("double(2) == 5") == "expected 5, got 4"
+  expect checked(`1 == 1 and "a" == "b" and 1 / 0 == 0`) == `expected "b", got "a"`
+  expect checked("7 < 5") == "expected < 5, got 7"
+  expect checked("[1] contains 2") == "expected contains 2, got [1]"
+  expect checked("1 == 2 or 1 == 3") == "check failed"
+  expect checked("1") == "error: needed true or false, but got 1"
+}
+
+// Leaves out the two lines that show the whole values.
+fn differences_in(check: Str) -> List<Text> {
+  checked(check).split_text("; ")[2..].map(line => "{line}")
+}
+
+test "differences are located inside lists and records" {
+  expect checked("[1] == [2]") == "expected: [2];      got: [1]; [0]: expected 2, got 1"
+  expect differences_in(`{a: [{b: 1}], "c d": 2} == {e: 3, a: [{b: 2}]}`)
+    == [".e: missing, expected 3", ".a[0].b: expected 2, got 1", `["c d"]: unexpected 2`]
+  expect differences_in("[0, 1, 2, 4, 5] == [1, 2, 3, 4, 5]")
+    == ["[0]: unexpected 0", "[3]: missing, expected 3"]
+  expect differences_in(`{a: [1, 2], b: 0} matches {a: [> 1], ..}`)
+    == [".a[0]: expected > 1, got 1", ".a[1]: unexpected 2"]
+}

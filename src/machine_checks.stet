@@ -3,7 +3,7 @@ part of machine
 
 fn Machine.verify(edit self, check: Check) {
   match check {
-    :holds(condition) => if not @is_true(condition) { fail Problem { summary: "check failed" } }
+    :holds(condition) => @demand_true(condition)
     :matches(subject, pattern) => @demand_fit(@evaluate(subject), @resolve(pattern), "check failed")
     :raises(subject, pattern) => {
       @demand_fit(@failure_of(subject), @resolve(pattern), "check failed: it's a different failure")
@@ -11,10 +11,25 @@ fn Machine.verify(edit self, check: Check) {
   }
 }
 
+// Takes a condition apart where it can, to show the values that made it false.
+fn Machine.demand_true(edit self, condition: Expression) {
+  match condition {
+    :all(operands) => for operand in operands { @demand_true(operand) }
+    :compare(left, comparison, right) => {
+      got = @evaluate(left)
+      wanted = @evaluate(right)
+      if @compare(got, comparison, wanted) { return }
+      details = differences.explain(:compare(comparison, wanted), got)
+      fail Problem { summary: "check failed", details }
+    }
+    else => if not @is_true(condition) { fail Problem { summary: "check failed" } }
+  }
+}
+
 fn Machine.demand_fit(edit self, value: Value, pattern: Pattern<Value>, summary: Str) {
   @spend(value.weight())
   if patterns.fits(pattern, value) { return }
-  fail Problem { summary, details: ["expected {patterns.brief(pattern)}, got {value.brief()}"] }
+  fail Problem { summary, details: differences.explain(pattern, value) }
 }
 
 fn Machine.failure_of(edit self, subject: Expression) -> Value {
