@@ -1,0 +1,105 @@
+// The stand-ins' ledger for one run: what's expected of each service, and where each call went.
+// Only this module can change it, and the rules about calls are claimed here.
+import ./patterns { Pattern }
+import ./values { Value }
+
+pub data Call { operation: Text, arguments: List<Value>, line: Int }
+
+// `most` is none if there's no upper limit.
+pub data Count { least: Size, most: Size? }
+  where most is none or (most is some(limit) and least <= limit)
+
+pub type Reply = give(Value) | raise(Value)
+
+pub data Expectation {
+  operation: Text,  // With its service, as in Bank.charge.
+  arguments: List<Pattern<Value>>,
+  count: Count,
+  replies: List<Reply>,
+  depth: Size,  // How many scenarios enclose the one that declared it.
+  line: Int,
+}
+
+// An expectation, and how many calls it has taken.
+pub data Slot { expectation: Expectation, taken: Size }
+
+// A call, and the index of the one slot that took it.
+pub data Entry { call: Call, slot: Size }
+
+pub type Ledger {
+  pub readonly slots: List<Slot> = [],
+  pub readonly log: List<Entry> = [],
+  // The first call that nothing took. Nothing clears it.
+  pub readonly surprise: Call? = none,
+}
+  // Each call counts toward one expectation, and nothing else counts.
+  claim every entry in @log { entry.slot < @slots.size }
+  claim every index in 0..@slots.size { @slots[index].taken == calls_to(@log, index) }
+  claim @slots.sum(slot => slot.taken) == @log.size
+
+  // No expectation takes more calls than it allows.
+  claim every slot in @slots {
+    if slot.expectation.count.most is some(most) { slot.taken <= most }
+  }
+
+pub spec fn calls_to(log: [Entry], index: Int) -> Int { log.count(entry => entry.slot == index) }
+
+pub fn Ledger.new() -> Ledger { Ledger {} }
+
+pub fn Expectation.fits(self, call: Call) -> Bool {
+  @operation == call.operation and patterns.fit_in_turn(@arguments, call.arguments)
+}
+
+pub fn Slot.is_owed(self) -> Bool { @taken < @expectation.count.least }
+
+pub fn Slot.is_full(self) -> Bool { @expectation.count.most is some(most) and @taken >= most }
+
+pub fn Ledger.declare(edit self, take expectation: Expectation) {
+  claim @slots == old @slots + [Slot { expectation: old expectation, taken: 0 }]
+  claim @log == old @log and @surprise == old @surprise
+
+  @slots.push(Slot { expectation, taken: 0 })
+}
+
+// Returns the reply, or none if the call is a surprise.
+pub fn Ledger.receive(edit self, take call: Call) -> Reply? {
+  index = @choose(call) else {
+    if @surprise is none { @surprise = call }
+    return none
+  }
+
+  reply = @slots[index].next_reply()
+  @slots[index].taken += 1
+  @log.push(Entry { call, slot: index })
+  reply
+}
+
+// Replies are given in turn, and the last one repeats.
+fn Slot.next_reply(self) -> Reply {
+  @expectation.replies.get(@taken) else @expectation.replies.last() else :give(:nothing)
+}
+
+// Returns the first slot that forbids the call.
+pub fn Ledger.find_ban(self, call: Call) -> Size? {
+  @slots.find_where(slot => slot.expectation.count.most == 0 and slot.expectation.fits(call))
+}
+
+fn Ledger.choose(self, call: Call) -> Size? {
+  if @find_ban(call) is not none { return none }
+  var best: Size? = none
+  for index, slot in @slots {
+    if best is some(chosen) and not slot.outranks(@slots[chosen]) { continue }
+    if not slot.is_full() and slot.expectation.fits(call) { best = index }
+  }
+
+  best
+}
+
+fn Slot.outranks(self, other: Slot) -> Bool {
+  if @is_owed() != other.is_owed() { return @is_owed() }
+  @expectation.depth > other.expectation.depth
+}
+
+pub fn Ledger.is_satisfied(self) -> Bool {
+  @surprise is none and not @slots.any(slot => slot.is_owed())
+}
