@@ -2,7 +2,7 @@
 // The machine relies on this, and panics at a name that it doesn't know.
 import ./builtins { Builtin }
 import ./patterns { Pattern }
-import ./syntax { Expression, Name, Program, Scenario, Statement }
+import ./syntax { Expectation, Expression, Name, Operation, Program, Scenario, Statement }
 import ./tokens { Position, SourceError }
 
 type Checker {
@@ -103,6 +103,7 @@ fn Checker.statement(edit self, statement: Statement, context: Context) {
       @expression(subject)
       @pattern(pattern)
     }
+    :expectation(expectation) => @expectation(expectation)
     :stop_loop | :next_round => {}
   }
 }
@@ -113,7 +114,24 @@ fn misplacement(statement: Statement, context: Context) -> Str? {
     :give(_) if not context.in_function => "`return` belongs in a function"
     :stop_loop | :next_round if not context.in_loop => "`break` and `continue` belong in a loop"
     :verify(_) if context.in_function => "`check` belongs in a scenario"
+    :expectation(_) if context.in_function => "`expect` and `allow` belong in a scenario"
     else => none
+  }
+}
+
+fn Checker.expectation(edit self, expectation: Expectation) {
+  @operation(expectation.operation, expectation.arguments.size)
+  for pattern in expectation.arguments { @pattern(pattern) }
+  match expectation.times {
+    :unstated => {}
+    :exactly(count) | :at_least(count) | :at_most(count) => @expression(count)
+    :between(least, most) => @expressions([least, most])
+  }
+
+  for reply in expectation.replies {
+    match reply {
+      :give(value) | :raise(value) => @expression(value)
+    }
   }
 }
 
@@ -144,6 +162,10 @@ fn Checker.expression(edit self, expression: Expression) {
       @call(name, arguments.size)
       @expressions(arguments)
     }
+    :call_service(operation, arguments) => {
+      @operation(operation, arguments.size)
+      @expressions(arguments)
+    }
   }
 }
 
@@ -168,6 +190,16 @@ fn Checker.call(edit self, name: Name, given: Size) {
   } else {
     @complain(name.at, "there's no function `{name.text}`")
   }
+}
+
+fn Checker.operation(edit self, operation: Operation, given: Size) {
+  service = @program.services.get(operation.service.text)
+    else return @complain(operation.service.at, "there's no service `{operation.service.text}`")
+
+  parameters = service.operations.get(operation.name.text)
+    else return @complain(operation.name.at, "there's no operation `{operation.text()}`")
+
+  @argument_count(operation.name, parameters.size, given)
 }
 
 fn Checker.argument_count(edit self, name: Name, wanted: Size, given: Size) {

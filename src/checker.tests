@@ -46,3 +46,17 @@ test "a cell sees the outer scenarios' variables, and not its own scenario's" {
   expect complaints(`scenario "s" { let x = 1; scenario "t" { let y = b; ` + table + "} }")
     == ["4: there's no variable `y` here", "4: there's no variable `a` here"]
 }
+
+test "calls and expectations name a declared operation" {
+  source =
+    `service S { f(a) }; scenario "s" { T.f(); S.g(); expect S.f() }; fn f() { allow S.f(1) }`
+  expect complaints(source) == [
+    "2: there's no service `T`",
+    "3: there's no operation `S.g`",
+    "4: `f` takes 1 argument, not 0",
+    "5: `expect` and `allow` belong in a scenario",
+  ]
+  expect complaints(
+    `service S { f(a) }; scenario "s" { expect S.f([a, ..]) times b to c fails d }`
+  ).size == 4
+}

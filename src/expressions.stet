@@ -1,7 +1,7 @@
 // Parses expressions and patterns. The functions go from the loosest operator to the tightest.
 import ./operators { Arithmetic, Comparison }
 import ./patterns { Pattern }
-import ./syntax { Expression, max_source_nesting }
+import ./syntax { Expression, Operation, max_source_nesting }
 import ./token_reader { Reader }
 import ./tokens { SourceError }
 import ./values
@@ -109,8 +109,22 @@ fn primary(edit input: Reader) -> Expression {
     return inner
   }
 
+  // Values have no methods, so `a.b(` can only be a call of a service.
+  if input.peek(1).spelling == "." and input.peek(3).spelling == "(" {
+    return :call_service(operation(edit input), items(edit input, ")"))
+  }
+
   name = input.name("a value")
   if input.eat_on_this_line("(") { :call(name, items(edit input, ")")) } else { :variable(name) }
+}
+
+// Reads `Service.operation(`.
+pub fn operation(edit input: Reader) -> Operation {
+  service = input.name("a service's name")
+  input.demand(".")
+  name = input.word("an operation's name")
+  input.demand("(")
+  Operation { service, name }
 }
 
 fn items(edit input: Reader, closer: Str) -> List<Expression> {

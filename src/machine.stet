@@ -1,5 +1,5 @@
 // Runs a scenario's code. A Machine holds all that the code can change, and serves one run.
-part machine_checks
+part machine_checks, machine_services
 
 import ./builtins { Builtin }
 import ./differences
@@ -8,6 +8,7 @@ import ./operators { Arithmetic, Comparison }
 import ./outcomes { Location, Outcome, Problem, Stop }
 import ./patterns { Pattern }
 import ./runs { Run }
+import ./stand_ins { Call, Count, Ledger }
 import ./syntax { Assignment, Branch, Check, Expression, Function, Program, Statement }
 import ./values { Mistake, Value }
 
@@ -21,6 +22,9 @@ type Machine {
   program: read Program,
   max_steps: Size,
   steps: Size = 0,
+  ledger: Ledger = Ledger(),
+  // How many scenarios enclose the one whose setup is running.
+  scenario_depth: Size = 0,
   // The function that's running, or the scenario itself.
   frame: Frame = Frame {},
   // A failure leaves these as they are, to show where it happened.
@@ -52,14 +56,15 @@ pub fn perform(program: Program, run: Run, max_steps: Size) -> Outcome uses noth
       TooDeep(_) => Problem { summary: "error: calls are nested too deeply" }
     }
 
-    return Outcome { stop: Stop { problem, trace: machine.trace() } }
+    return Outcome { stop: Stop { problem, trace: machine.trace() }, ledger: machine.ledger }
   }
 
-  Outcome { stop: none }
+  Outcome { stop: none, ledger: machine.ledger }
 }
 
 fn Machine.run_levels(edit self, run: Run) {
-  for level in run.levels {
+  for depth, level in run.levels {
+    @scenario_depth = depth
     if level.row is some(row) and level.scenario.examples is some(table) {
       @frame.line = row.line
       for index, column in table.columns { @set(column.text, @evaluate(row.cells[index])) }
@@ -120,6 +125,7 @@ fn Machine.execute(edit self, statement: Statement) -> Flow {
     :raise(value) => fail Raised { value: @evaluate(value) }
     :attempt(body, caught, handler) => return @run_attempt(body, caught.text, handler)
     :verify(check) => @verify(check)
+    :expectation(expectation) => @declare_expectation(expectation)
   }
 
   :onward
@@ -246,6 +252,7 @@ fn Machine.evaluate(edit self, expression: Expression) -> Value {
     :all(operands) => :bool(operands.all(operand => @is_true(operand)))
     :either(operands) => :bool(operands.any(operand => @is_true(operand)))
     :call(name, arguments) => @call(name.text, @evaluate_all(arguments))
+    :call_service(operation, arguments) => @call_service(operation, @evaluate_all(arguments))
   }
 }
 

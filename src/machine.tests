@@ -265,3 +265,58 @@ test "differences are located inside lists and records" {
   expect differences_in(`{a: [1, 2], b: 0} matches {a: [> 1], ..}`)
     == [".a[0]: expected > 1, got 1", ".a[1]: unexpected 2"]
 }
+
+// Runs a scenario that may call S.f(n), and has `;` for each line break.
+fn with_service(setup: Str) -> Text {
+  source = "service S \{ f(n) }\nscenario \"s\" \{ {setup.replace(";", "\n")} }"
+  [outcome] = outcomes_of(source) else panic("one run")
+  if outcome.stop is some(stop) { return stop.problem.summary.cut_text(": S.f").0 }
+  if outcome.is_pass() { "pass" } else { "outstanding" }
+}
+
+test "each way of writing a count allows just its numbers of calls" {
+  (written, least, most) = each(
+    ("expect S.f(1)", 1, 1),
+    ("expect S.f(1) never", 0, 0),
+    ("expect S.f(1) times 1 + 1", 2, 2),
+    ("expect S.f(1) times 1 to 3", 1, 3),
+    ("expect S.f(1) at least 2", 2, 99),
+    ("expect S.f(1) at most 2", 0, 2),
+    ("expect S.f(1) returns 1 then returns 2 then returns 3", 3, 3),
+    ("allow S.f(1)", 0, 99),
+  )
+  calls = each(0..5)
+  verdict = if calls < least {
+    "outstanding"
+  } else if calls > most {
+    "surprising call"
+  } else {
+    "pass"
+  }
+
+  expect with_service("{written}; for n in range(0, {calls}) \{ S.f(1) }") == verdict
+}
+
+test "a count has to make sense" {
+  expect with_service("expect S.f(1) times -1") == "error: needed a number of calls, but got -1"
+  expect with_service("expect S.f(1) times 3 to 2") == "error: no count is from 3 to 2"
+}
+
+test "a stand-in gives its canned replies" {
+  expect with_service("expect S.f(1); check S.f(1) == none") == "pass"
+  expect with_service(
+    `allow S.f(any); fails "busy"; then returns 2; check S.f(0) fails "busy"; check S.f(0) + S.f(0) == 4`
+  ) == "pass"
+  expect with_service("let n = 1; expect S.f(n) returns n; n = 2; check S.f(1) == 1") == "pass"
+}
+
+test "a surprising call can't be caught" {
+  expect with_service("try \{ S.f(1) } catch e \{}") == "surprising call"
+  expect with_service("check S.f(1) fails") == "surprising call"
+}
+
+test "an inner scenario overrides an outer allowance, and inherits its expectations" {
+  outer = "allow S.f(any) returns 1; expect S.f(5); scenario \"t\" \{ allow S.f(any) returns 2"
+  expect with_service(outer + "; S.f(5); check S.f(5) == 2 }") == "pass"
+  expect with_service(outer + "; check S.f(4) == 2 }") == "outstanding"
+}

@@ -1,4 +1,5 @@
 // What came of one run.
+import ./stand_ins { Ledger }
 
 // Why a run couldn't go on.
 pub data Problem { summary: Text, details: List<Text> = [] }
@@ -9,6 +10,6 @@ pub data Location { line: Int, function: Text? }
 // The trace begins with the innermost call.
 pub data Stop { problem: Problem, trace: List<Location> }
 
-pub data Outcome { stop: Stop? }
+pub data Outcome { stop: Stop?, ledger: Ledger }
 
-pub fn Outcome.is_pass(self) -> Bool { @stop is none }
+pub fn Outcome.is_pass(self) -> Bool { @stop is none and @ledger.is_satisfied() }

@@ -2,7 +2,7 @@
 import ./expressions
 import ./statements
 import ./syntax {
-  Expression, Function, Name, Program, Row, Scenario, Statement, Table, max_source_nesting,
+  Expression, Function, Name, Program, Row, Scenario, Service, Statement, Table, max_source_nesting,
 }
 import ./token_reader { Reader }
 import ./tokens { SourceError }
@@ -26,10 +26,13 @@ fn declarations(edit input: Reader) -> Program {
     if input.eat("fn") {
       name = input.name("a function's name")
       declare(edit program.functions, name, function(edit input, name))
+    } else if input.eat("service") {
+      name = input.name("a service's name")
+      declare(edit program.services, name, service(edit input))
     } else if input.sees("scenario") {
       program.scenarios.push(scenario(edit input))
     } else {
-      fail input.unexpected("`fn` or `scenario`")
+      fail input.unexpected("`service`, `fn` or `scenario`")
     }
 
     input.end_line()
@@ -44,6 +47,18 @@ fn declare<T>(edit declared: Map<Text, T>, name: Name, take meaning: T) {
   }
 
   declared[name.text] = meaning
+}
+
+fn service(edit input: Reader) -> Service {
+  var operations = Map<Text, List<Name>>()
+  input.demand("\{")
+  while not input.eat_closing_brace() {
+    name = input.word("an operation's name")
+    declare(edit operations, name, parameter_list(edit input))
+    input.end_line()
+  }
+
+  Service { operations }
 }
 
 fn function(edit input: Reader, name: Name) -> Function {

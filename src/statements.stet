@@ -1,7 +1,11 @@
 // Parses statements and blocks.
 import ./expressions
 import ./operators { Arithmetic }
-import ./syntax { Action, Assignment, Branch, Check, Expression, Statement, max_source_nesting }
+import ./patterns { Pattern }
+import ./syntax {
+  Action, Assignment, Branch, Check, Expectation, Expression, Reply, Statement, Times,
+  max_source_nesting,
+}
 import ./token_reader { Reader }
 import ./tokens { SourceError }
 
@@ -48,6 +52,7 @@ fn action(edit input: Reader) -> Action {
   if input.eat("continue") { return :next_round }
   if input.eat("fail") { return :raise(expressions.parse(edit input)) }
   if input.eat("check") { return :verify(check(edit input)) }
+  if input.sees("expect") or input.sees("allow") { return :expectation(expectation(edit input)) }
   if input.eat("return") {
     return :give(
       if input.is_at_line_end() { :literal(:nothing) } else { expressions.parse(edit input) }
@@ -74,11 +79,64 @@ fn check(edit input: Reader) -> Check {
   :raises(subject, if input.is_at_line_end() { :anything } else { expressions.pattern(edit input) })
 }
 
+fn expectation(edit input: Reader) -> Expectation {
+  is_allowance = input.sees("allow")
+  input.advance()
+  operation = expressions.operation(edit input)
+  var arguments = List<Pattern<Expression>>()
+  while input.has_item(arguments.is_empty(), ")") {
+    arguments.push(expressions.pattern(edit input))
+  }
+
+  zero = Expression.literal(:number(0))
+  if is_allowance {
+    Expectation { operation, arguments, times: :at_least(zero), replies: replies(edit input) }
+  } else if input.eat("never") {
+    Expectation { operation, arguments, times: :exactly(zero), replies: [] }
+  } else {
+    Expectation { operation, arguments, times: times(edit input), replies: replies(edit input) }
+  }
+}
+
+fn times(edit input: Reader) -> Times {
+  if input.eat_pair("at", "least") { return :at_least(expressions.parse(edit input)) }
+  if input.eat_pair("at", "most") { return :at_most(expressions.parse(edit input)) }
+  if not input.eat("times") { return :unstated }
+  first = expressions.parse(edit input)
+  if input.eat_on_this_line("to") {
+    :between(first, expressions.parse(edit input))
+  } else {
+    :exactly(first)
+  }
+}
+
+fn replies(edit input: Reader) -> List<Reply> {
+  if not (input.sees("returns") or input.sees("fails")) { return [] }
+  var found: List<Reply> = [reply(edit input)]
+  while input.eat("then") { found.push(reply(edit input)) }
+  found
+}
+
+fn reply(edit input: Reader) -> Reply {
+  if input.eat("returns") { return :give(reply_value(edit input)) }
+  if input.eat("fails") { return :raise(reply_value(edit input)) }
+  fail input.unexpected("`returns` or `fails`")
+}
+
+// A bare `fails` mustn't take the next line's call as its value, and so swallow that statement.
+fn reply_value(edit input: Reader) -> Expression {
+  if input.is_at_line_end() { fail input.unexpected("the reply's value on the same line") }
+  expressions.parse(edit input)
+}
+
 fn call_or_assignment(edit input: Reader) -> Action {
   if not input.sees_name() { fail input.unexpected("a statement") }
   at = input.peek().at
   target = expressions.parse(edit input)
-  if target is :call(_, _) and input.is_at_line_end() { return :perform(target) }
+  if target is :call(_, _) | :call_service(_, _) and input.is_at_line_end() {
+    return :perform(target)
+  }
+
   var operator: Arithmetic? = none
   if input.eat("+=") {
     operator = :add

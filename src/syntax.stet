@@ -9,7 +9,11 @@ pub const max_source_nesting = 100
 
 pub data Name { text: Text, at: Position }
 
-pub data Program { functions: Map<Text, Function> = Map(), scenarios: List<Frozen<Scenario>> = [] }
+pub data Program {
+  services: Map<Text, Service> = Map(),
+  functions: Map<Text, Function> = Map(),
+  scenarios: List<Frozen<Scenario>> = [],
+}
 
 pub data Scenario {
   title: Text,
@@ -22,6 +26,13 @@ pub data Table { columns: List<Name>, rows: List<Frozen<Row>> }
 
 // A row has one cell for each column. Its label is how they were written, as in `a = 1, b = 2`.
 pub data Row { line: Int, label: Text, cells: List<Expression> }
+
+// Has each operation's parameters.
+pub data Service { operations: Map<Text, List<Name>> }
+
+pub data Operation { service: Name, name: Name }
+
+pub fn Operation.text(self) -> Text { "{@service.text}.{@name.text}" }
 
 pub data Function { name: Name, parameters: List<Name>, body: List<Statement> }
 
@@ -37,6 +48,7 @@ pub type Expression =
   | all(List<Expression>)
   | either(List<Expression>)
   | call(Name, arguments: List<Expression>)
+  | call_service(Operation, arguments: List<Expression>)
 
 pub data Statement { at: Position, action: Action }
 
@@ -53,6 +65,7 @@ pub type Action =
   | raise(Expression)
   | attempt(body: List<Statement>, caught: Name, handler: List<Statement>)
   | verify(Check)
+  | expectation(Expectation)
 
 pub type Check =
   | holds(Expression)
@@ -63,3 +76,20 @@ pub type Check =
 pub data Assignment { name: Name, keys: List<Expression>, operator: Arithmetic?, value: Expression }
 
 pub data Branch { line: Int, condition: Expression, body: List<Statement> }
+
+pub data Expectation {
+  operation: Operation,
+  arguments: List<Pattern<Expression>>,
+  times: Times,
+  replies: List<Reply>,
+}
+
+// `never` is read as exactly 0, and `allow` as at least 0.
+pub type Times =
+  | unstated
+  | exactly(Expression)
+  | at_least(Expression)
+  | at_most(Expression)
+  | between(Expression, Expression)
+
+pub type Reply = give(Expression) | raise(Expression)

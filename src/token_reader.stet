@@ -31,6 +31,12 @@ pub fn Reader.eat_on_this_line(edit self, spelling: Str) -> Bool {
   not @peek().starts_line and @eat(spelling)
 }
 
+pub fn Reader.eat_pair(edit self, first: Str, second: Str) -> Bool {
+  if not (@sees(first) and @peek(1).spelling == second) { return false }
+  @next += 2
+  true
+}
+
 pub fn Reader.demand(edit self, spelling: Str) {
   if not @eat(spelling) { fail @unexpected("`{spelling}`") }
 }
