@@ -15,7 +15,7 @@ type Checker {
 }
 
 // What surrounds a statement.
-data Context { in_function: Bool = false, in_loop: Bool = false }
+data Context { in_function: Bool = false, in_loop: Bool = false, in_order: Bool = false }
 
 // Returns the errors in the order of their positions.
 pub fn find_errors(program: Program) -> List<SourceError> {
@@ -104,6 +104,7 @@ fn Checker.statement(edit self, statement: Statement, context: Context) {
       @pattern(pattern)
     }
     :expectation(expectation) => @expectation(expectation)
+    :in_order(_, body) | :any_order(body) => @block(body, Context { ..context, in_order: true })
     :stop_loop | :next_round => {}
   }
 }
@@ -115,6 +116,9 @@ fn misplacement(statement: Statement, context: Context) -> Str? {
     :stop_loop | :next_round if not context.in_loop => "`break` and `continue` belong in a loop"
     :verify(_) if context.in_function => "`check` belongs in a scenario"
     :expectation(_) if context.in_function => "`expect` and `allow` belong in a scenario"
+    :in_order(_, _) if context.in_function => "`in order` belongs in a scenario"
+    :in_order(_, _) if context.in_order => "`in order` can't be inside another"
+    :any_order(_) if not context.in_order => "`any order` belongs inside `in order`"
     else => none
   }
 }

@@ -60,3 +60,14 @@ test "calls and expectations name a declared operation" {
     `service S { f(a) }; scenario "s" { expect S.f([a, ..]) times b to c fails d }`
   ).size == 4
 }
+
+test "ordering blocks have their places" {
+  expect complaints(
+    `scenario "s" { any order {}; in order { in order {} } }; fn f() { in order {} }`
+  )
+    == [
+      "1: `any order` belongs inside `in order`",
+      "2: `in order` can't be inside another",
+      "3: `in order` belongs in a scenario",
+    ]
+}

@@ -8,7 +8,7 @@ import ./operators { Arithmetic, Comparison }
 import ./outcomes { Location, Outcome, Problem, Stop }
 import ./patterns { Pattern }
 import ./runs { Run }
-import ./stand_ins { Call, Count, Ledger }
+import ./stand_ins { Call, Count, Ledger, Turn }
 import ./syntax { Assignment, Branch, Check, Expression, Function, Program, Statement }
 import ./values { Mistake, Value }
 
@@ -25,6 +25,9 @@ type Machine {
   ledger: Ledger = Ledger(),
   // How many scenarios enclose the one whose setup is running.
   scenario_depth: Size = 0,
+  ordering: Ordering = :unordered,
+  sequence_ids: Map<Text, Size> = Map(),
+  last_id: Size = 0,
   // The function that's running, or the scenario itself.
   frame: Frame = Frame {},
   // A failure leaves these as they are, to show where it happened.
@@ -126,6 +129,8 @@ fn Machine.execute(edit self, statement: Statement) -> Flow {
     :attempt(body, caught, handler) => return @run_attempt(body, caught.text, handler)
     :verify(check) => @verify(check)
     :expectation(expectation) => @declare_expectation(expectation)
+    :in_order(name, body) => return @run_in_order(name, body)
+    :any_order(body) => return @run_any_order(body)
   }
 
   :onward
@@ -169,7 +174,9 @@ fn Machine.run_while(edit self, condition: Expression, body: [Statement]) -> Flo
 
 fn Machine.run_attempt(edit self, body: [Statement], caught: Str, handler: [Statement]) -> Flow {
   depth = @callers.size
+  ordering = @ordering
   @run_block(body) catch Raised(raised) {
+    @ordering = ordering
     @return_to(depth)
     @set(caught, raised.value)
     @run_block(handler)

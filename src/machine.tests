@@ -320,3 +320,41 @@ test "an inner scenario overrides an outer allowance, and inherits its expectati
   expect with_service(outer + "; S.f(5); check S.f(5) == 2 }") == "pass"
   expect with_service(outer + "; check S.f(4) == 2 }") == "outstanding"
 }
+
+// Returns which of the lists of arguments pass, if S.f is called with each in turn.
+fn passing_orders(setup: Str, orders: [Str]) -> List<Str> {
+  orders.filter(order => with_service("{setup}; for n in [{order}] \{ S.f(n) }") == "pass")
+}
+
+const orders_of_three: List<Str> = ["1,2,3", "1,3,2", "2,1,3", "2,3,1", "3,1,2", "3,2,1"]
+
+test "only the expectations in a sequence are ordered" {
+  expect passing_orders("for k in [1, 2, 3] \{ expect S.f(k) }", orders_of_three).size == 6
+  expect passing_orders("in order \{ for k in [1, 2, 3] \{ expect S.f(k) } }", orders_of_three)
+    == ["1,2,3"]
+  expect passing_orders(
+    `in order { expect S.f(1); expect S.f(2) }; in order { expect S.f(3) }`,
+    orders_of_three,
+  ) == ["1,2,3", "1,3,2", "3,1,2"]
+}
+
+test "a group within a sequence is met in any order" {
+  setup = `in order { any order { expect S.f(1); expect S.f(2) }; expect S.f(3) }`
+  expect passing_orders(setup, orders_of_three) == ["1,2,3", "2,1,3"]
+}
+
+test "a named sequence goes on where it left off" {
+  setup =
+    `in order "a" { expect S.f(3) }; in order "b" { expect S.f(2) }; in order "a" { expect S.f(1) }`
+  expect passing_orders(setup, orders_of_three) == ["2,3,1", "3,1,2", "3,2,1"]
+}
+
+test "an optional step can be skipped, but not returned to" {
+  setup = `in order { allow S.f(1); expect S.f(2) at least 1 }`
+  expect passing_orders(setup, ["2", "1,1,2,2", "1,2,1", "2,1", "1"]) == ["2", "1,1,2,2"]
+}
+
+test "a sequence ends with its block, even if a failure left it" {
+  setup = `try { in order { expect S.f(1); fail 0 } } catch e { expect S.f(2) }`
+  expect passing_orders(setup, ["1,2", "2,1"]).size == 2
+}

@@ -1,6 +1,9 @@
 // Declares expectations, and passes calls of services to their stand-ins.
 part of machine
 
+// The innermost ordering block that's running.
+type Ordering = unordered | in_order(sequence: Size) | any_order(Turn)
+
 // An expectation's patterns, counts and replies are evaluated here, and not when it's called.
 fn Machine.declare_expectation(edit self, written: syntax.Expectation) {
   expectation = stand_ins.Expectation {
@@ -8,6 +11,7 @@ fn Machine.declare_expectation(edit self, written: syntax.Expectation) {
     arguments: written.arguments.map(pattern => @resolve(pattern)),
     count: @count(written),
     replies: written.replies.map(reply => @reply(reply)),
+    turn: @next_turn(),
     depth: @scenario_depth,
     line: @frame.line,
   }
@@ -45,6 +49,39 @@ fn Machine.reply(edit self, written: syntax.Reply) -> stand_ins.Reply {
     :give(value) => :give(@evaluate(value))
     :raise(value) => :raise(@evaluate(value))
   }
+}
+
+// Blocks with the same name add to one sequence.
+fn Machine.run_in_order(edit self, name: Text?, body: [Statement]) -> Flow {
+  fresh = @new_id()
+  sequence = if name is some(text) { @sequence_ids.get_or_insert(text, fresh) } else { fresh }
+  @run_ordered(:in_order(sequence), body)
+}
+
+fn Machine.run_any_order(edit self, body: [Statement]) -> Flow {
+  turn = @next_turn() else panic("`any order` is checked to be inside `in order`")
+  @run_ordered(:any_order(turn), body)
+}
+
+fn Machine.run_ordered(edit self, ordering: Ordering, body: [Statement]) -> Flow {
+  outer = replace(edit @ordering, ordering)
+  flow = @run_block(body)
+  @ordering = outer
+  flow
+}
+
+fn Machine.next_turn(edit self) -> Turn? {
+  match @ordering {
+    :unordered => none
+    :in_order(sequence) => Turn { sequence, group: @new_id() }
+    :any_order(turn) => turn
+  }
+}
+
+// Returns a number for a sequence or a group.
+fn Machine.new_id(edit self) -> Size {
+  @last_id += 1
+  @last_id
 }
 
 fn Machine.call_service(

@@ -11,11 +11,16 @@ pub data Count { least: Size, most: Size? }
 
 pub type Reply = give(Value) | raise(Value)
 
+// A place in an `in order` sequence. Expectations in the same group may be met in any order, and
+// others in the order that they were declared.
+pub data Turn { sequence: Size, group: Size }
+
 pub data Expectation {
   operation: Text,  // With its service, as in Bank.charge.
   arguments: List<Pattern<Value>>,
   count: Count,
   replies: List<Reply>,
+  turn: Turn? = none,
   depth: Size,  // How many scenarios enclose the one that declared it.
   line: Int,
 }
@@ -84,12 +89,42 @@ pub fn Ledger.find_ban(self, call: Call) -> Size? {
   @slots.find_where(slot => slot.expectation.count.most == 0 and slot.expectation.fits(call))
 }
 
+// Returns the first slot that has to be met before this one can take a call.
+pub fn Ledger.find_awaited(self, index: Size) -> Size? {
+  if @slots[index].expectation.turn is none { return none }
+  for earlier in 0..index {
+    if @slots[earlier].is_owed() and @slots[earlier].is_ordered_with(@slots[index]) {
+      return earlier
+    }
+  }
+
+  none
+}
+
+// Returns the first slot whose calls have moved the sequence past this one.
+pub fn Ledger.find_overtaker(self, index: Size) -> Size? {
+  if @slots[index].expectation.turn is none { return none }
+  for later in index + 1..@slots.size {
+    if @slots[later].taken > 0 and @slots[later].is_ordered_with(@slots[index]) { return later }
+  }
+
+  none
+}
+
+fn Slot.is_ordered_with(self, other: Slot) -> Bool {
+  @expectation.turn is some(mine)
+    and other.expectation.turn is some(theirs)
+    and mine.sequence == theirs.sequence
+    and mine.group != theirs.group
+}
+
 fn Ledger.choose(self, call: Call) -> Size? {
   if @find_ban(call) is not none { return none }
   var best: Size? = none
   for index, slot in @slots {
     if best is some(chosen) and not slot.outranks(@slots[chosen]) { continue }
-    if not slot.is_full() and slot.expectation.fits(call) { best = index }
+    if slot.is_full() or not slot.expectation.fits(call) { continue }
+    if @find_awaited(index) is none and @find_overtaker(index) is none { best = index }
   }
 
   best

@@ -43,6 +43,8 @@ fn action(edit input: Reader) -> Action {
     return :attempt(body, input.name("a name for the failure"), block(edit input))
   }
 
+  if input.eat_pair("in", "order") { return :in_order(input.eat_text(), block(edit input)) }
+  if input.eat_pair("any", "order") { return :any_order(block(edit input)) }
   if input.eat("if") { return branches(edit input) }
   if input.eat("while") {
     return :repeat(expressions.parse(edit input), block(edit input))

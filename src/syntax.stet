@@ -66,6 +66,8 @@ pub type Action =
   | attempt(body: List<Statement>, caught: Name, handler: List<Statement>)
   | verify(Check)
   | expectation(Expectation)
+  | in_order(name: Text?, body: List<Statement>)
+  | any_order(body: List<Statement>)
 
 pub type Check =
   | holds(Expression)
