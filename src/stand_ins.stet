@@ -1,5 +1,7 @@
 // The stand-ins' ledger for one run: what's expected of each service, and where each call went.
 // Only this module can change it, and the rules about calls are claimed here.
+part stand_in_rules
+
 import ./patterns { Pattern }
 import ./values { Value }
 
@@ -47,7 +49,20 @@ pub type Ledger {
     if slot.expectation.count.most is some(most) { slot.taken <= most }
   }
 
-pub spec fn calls_to(log: [Entry], index: Int) -> Int { log.count(entry => entry.slot == index) }
+  // A call never counts toward an expectation that doesn't describe it.
+  claim every entry in @log {
+    entry.slot < @slots.size and describes(@slots[entry.slot].expectation, entry.call)
+  }
+
+  // A sequence never moves past a step that isn't met, and never goes back.
+  claim every earlier in 0..@slots.size {
+    every later in 0..@slots.size {
+      if precedes(@slots, earlier, later) and @slots[later].taken > 0 { is_met(@slots[earlier]) }
+    }
+  }
+  claim every first in 0..@log.size {
+    every second in first..@log.size { not precedes(@slots, @log[second].slot, @log[first].slot) }
+  }
 
 pub fn Ledger.new() -> Ledger { Ledger {} }
 
@@ -68,6 +83,30 @@ pub fn Ledger.declare(edit self, take expectation: Expectation) {
 
 // Returns the reply, or none if the call is a surprise.
 pub fn Ledger.receive(edit self, take call: Call) -> Reply? {
+  claim (result is none) == is_surprising(old @slots, old call)
+
+  // A surprise satisfies nothing, and is never forgotten.
+  claim if result is none {
+    @surprise is not none and @slots == old @slots and @log == old @log
+  }
+
+  claim if old @surprise is not none { @surprise == old @surprise }
+
+  // Any other call is logged once, for the first expectation in the stated order.
+  claim if result is not none {
+    @surprise == old @surprise
+      and @log.last() is some(entry)
+      and @log == old @log + [entry]
+      and entry.call == old call
+      and is_first_choice(old @slots, entry.slot, old call)
+  }
+
+  // No expectation is dropped or altered.
+  claim @slots.size == (old @slots).size
+  claim every index in 0..@slots.size {
+    @slots[index].expectation == (old @slots)[index].expectation
+  }
+
   index = @choose(call) else {
     if @surprise is none { @surprise = call }
     return none
@@ -119,9 +158,19 @@ fn Slot.is_ordered_with(self, other: Slot) -> Bool {
 }
 
 fn Ledger.choose(self, call: Call) -> Size? {
+  claim (result is none) == is_surprising(@slots, call)
+  claim if result is some(index) { is_first_choice(@slots, index, call) }
+
   if @find_ban(call) is not none { return none }
   var best: Size? = none
   for index, slot in @slots {
+    invariant if best is some(chosen) { chosen < index and can_take(@slots, chosen, call) }
+    invariant every other in 0..index {
+      if can_take(@slots, other, call) {
+        best is some(chosen) and is_preferred(@slots, chosen, other)
+      }
+    }
+
     if best is some(chosen) and not slot.outranks(@slots[chosen]) { continue }
     if slot.is_full() or not slot.expectation.fits(call) { continue }
     if @find_awaited(index) is none and @find_overtaker(index) is none { best = index }
