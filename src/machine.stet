@@ -3,6 +3,7 @@ part machine_checks, machine_services
 
 import ./builtins { Builtin }
 import ./differences
+import ./explanations
 import ./operators
 import ./operators { Arithmetic, Comparison }
 import ./outcomes { Location, Outcome, Problem, Stop }

@@ -8,6 +8,7 @@ type Ordering = unordered | in_order(sequence: Size) | any_order(Turn)
 fn Machine.declare_expectation(edit self, written: syntax.Expectation) {
   expectation = stand_ins.Expectation {
     operation: written.operation.text(),
+    parameters: @parameter_names(written.operation),
     arguments: written.arguments.map(pattern => @resolve(pattern)),
     count: @count(written),
     replies: written.replies.map(reply => @reply(reply)),
@@ -17,6 +18,14 @@ fn Machine.declare_expectation(edit self, written: syntax.Expectation) {
   }
 
   @ledger.declare(expectation)
+}
+
+fn Machine.parameter_names(self, operation: syntax.Operation) -> List<Text> {
+  service =
+    @program.services.get(operation.service.text) else panic("names are checked before a run")
+  parameters =
+    service.operations.get(operation.name.text) else panic("names are checked before a run")
+  parameters.map(parameter => parameter.text)
 }
 
 fn Machine.count(edit self, written: syntax.Expectation) -> Count {
@@ -91,7 +100,7 @@ fn Machine.call_service(
 ) -> Value {
   @spend(@ledger.slots.size + arguments.sum(argument => argument.weight()))
   call = Call { operation: operation.text(), arguments, line: @frame.line }
-  reply = @ledger.receive(call) else fail Problem { summary: "surprising call" }
+  reply = @ledger.receive(call) else fail explanations.surprise(@ledger, call)
   match reply {
     :give(value) => value
     :raise(value) => fail Raised { value }

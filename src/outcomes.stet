@@ -4,6 +4,8 @@ import ./stand_ins { Ledger }
 // Why a run couldn't go on.
 pub data Problem { summary: Text, details: List<Text> = [] }
 
+pub fn indented(lines: [Text]) -> List<Text> { lines.map(line => "  {line}") }
+
 // The function is none for a line of a scenario.
 pub data Location { line: Int, function: Text? }
 

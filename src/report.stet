@@ -1,6 +1,6 @@
 // Words the results for a person to read.
 import printf
-import ./outcomes { Location, Outcome }
+import ./outcomes { Location, Outcome, indented }
 import ./runs { Run }
 import ./tokens { SourceError }
 import ./values
@@ -25,8 +25,6 @@ pub fn result(file: SourceFile, run: Run, outcome: Outcome) -> List<Text> {
 
   printable(["FAIL  {run.title()}"] + reasons.map(line => "      {line}") + [""])
 }
-
-fn indented(lines: [Text]) -> List<Text> { lines.map(line => "  {line}") }
 
 // Titles, file names and source lines may hold anything, so they mustn't reach a terminal raw.
 fn printable(lines: [Text]) -> List<Text> {

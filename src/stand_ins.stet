@@ -19,6 +19,7 @@ pub data Turn { sequence: Size, group: Size }
 
 pub data Expectation {
   operation: Text,  // With its service, as in Bank.charge.
+  parameters: List<Text>,
   arguments: List<Pattern<Value>>,
   count: Count,
   replies: List<Reply>,

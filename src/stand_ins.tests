@@ -8,6 +8,7 @@ fn expecting(line: Int, argument: Int?, least: Size, most: Size?, depth: Size = 
 
   Expectation {
     operation: "S.f",
+    parameters: ["n"],
     arguments: [pattern],
     count: Count { least, most },
     replies: [:give(:number(line))],

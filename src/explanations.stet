@@ -1,0 +1,118 @@
+// Explains what went wrong between the calls that were made and those that were expected.
+import ./differences
+import ./outcomes { Problem }
+import ./patterns { Pattern }
+import ./stand_ins { Call, Count, Expectation, Ledger }
+import ./values { Value }
+
+// The ledger has to be as it was when it refused the call.
+pub fn surprise(ledger: Ledger, call: Call) -> Problem {
+  summary = "surprising call: {describe_call(call)}"
+  index = ledger.find_ban(call)
+    else find_closest(ledger, call)
+    else return Problem { summary, details: ["no call had been expected or allowed"] }
+
+  closest = "closest expectation: {describe(ledger.slots[index].expectation)}"
+  Problem { summary, details: [closest] + outcomes.indented(objections(ledger, index, call)) }
+}
+
+// Goes by the operation, then by the arguments, and then by which still wants a call.
+fn find_closest(ledger: Ledger, call: Call) -> Size? {
+  ledger.slots.find_min_by(slot => {
+    expectation = slot.expectation
+    (
+      operation_distance(expectation.operation, call.operation),
+      expectation.count.most == 0,
+      argument_distance(expectation, call),
+      not slot.is_owed(),
+      slot.is_full(),
+      -expectation.depth,
+    )
+  })
+}
+
+fn operation_distance(a: Str, b: Str) -> Int {
+  (service_a, name_a) = a.cut('.')
+  (service_b, name_b) = b.cut('.')
+  if a == b { 0 } else if service_a == service_b or name_a == name_b { 1 } else { 2 }
+}
+
+// Counts the arguments that don't fit, then the differences inside them, and then, as a negative
+// number, the bytes that unequal texts share at their ends.
+fn argument_distance(expectation: Expectation, call: Call) -> (Int, Int, Int) {
+  var misfits = (expectation.arguments.size - call.arguments.size).abs(), inside = 0, shared = 0
+  for index, pattern in expectation.arguments {
+    argument = call.arguments.get(index) else break
+    found = differences.list("", pattern, argument).size
+    if found == 0 { continue }
+    misfits += 1
+    inside += found
+    shared += shared_bytes(pattern, argument)
+  }
+
+  (misfits, inside, -shared)
+}
+
+fn shared_bytes(pattern: Pattern<Value>, value: Value) -> Int {
+  (:compare(:equal, :text(wanted)), :text(got)) = (pattern, value) else return 0
+  wanted.value.common_prefix(got.value).size + wanted.value.common_suffix(got.value).size
+}
+
+// Says why a slot didn't take a call.
+fn objections(ledger: Ledger, index: Size, call: Call) -> List<Text> {
+  slot = ledger.slots[index]
+  expectation = slot.expectation
+  if expectation.operation != call.operation { return ["nothing was expected of {call.operation}"] }
+  if not expectation.fits(call) { return argument_differences(expectation, call) }
+  if expectation.count.most == 0 { return ["it forbids this call"] }
+  if slot.is_full() {
+    last = ledger.log.last_where(entry => entry.slot == index) else panic("it has taken a call")
+    latest = "{describe_call(last.call)} on line {last.call.line}"
+    return ["one too many: it has already been called {times(slot.taken)}, last by {latest}"]
+  }
+
+  if ledger.find_awaited(index) is some(earlier) {
+    return ["too early: it has to wait for {describe(ledger.slots[earlier].expectation)}"]
+  }
+
+  later = ledger.find_overtaker(index) else panic("nothing else makes a slot refuse a call")
+  ["too late: its sequence has moved on to {describe(ledger.slots[later].expectation)}"]
+}
+
+// The call has to be of the expectation's operation.
+fn argument_differences(expectation: Expectation, call: Call) -> List<Text> {
+  var lines = List<Text>()
+  for index, pattern in expectation.arguments {
+    lines.append(differences.list(expectation.parameters[index], pattern, call.arguments[index]))
+  }
+
+  lines
+}
+
+fn describe_call(call: Call) -> Text {
+  "{call.operation}({call.arguments.map(argument => argument.brief()).join(", ")})"
+}
+
+fn describe(expectation: Expectation) -> Text {
+  arguments = expectation.arguments.map(pattern => patterns.brief(pattern)).join(", ")
+  "{expectation.operation}({arguments}) {describe_count(expectation.count)} (line {expectation.line})"
+}
+
+fn describe_count(count: Count) -> Text {
+  match (count.least, count.most) {
+    (0, none) => "any number of times"
+    (least, none) => "at least {times(least)}"
+    (least, some(most)) if least == most => times(most)
+    (0, some(most)) => "at most {times(most)}"
+    (least, some(most)) => "{least} to {most} times"
+  }
+}
+
+fn times(count: Size) -> Text {
+  match count {
+    0 => "never"
+    1 => "once"
+    2 => "twice"
+    else => "{count} times"
+  }
+}

@@ -1,0 +1,66 @@
+import ./machine
+import ./outcomes { Outcome }
+import ./parser
+import ./runs
+
+const services = "service Mail \{ send(to, body)\nquit() }\nservice Sms \{ send(to, body)\nping() }"
+
+// Runs a scenario whose setup has `;` for each line break, and begins on line 1.
+fn outcome_of(setup: Str) -> Outcome {
+  program = parser.parse("scenario \"s\" \{ {setup.replace(";", "\n")} }\n{services}")
+  var found = List<Outcome>()
+  runs.visit_all(program, run => found.push(machine.perform(program, run, 100_000)))
+  found[0]
+}
+
+fn surprise_in(setup: Str) -> List<Text> { outcome_of(setup).stop?.problem.details else [] }
+
+test "the closest expectation has the fewest wrong arguments" {
+  setup =
+    `expect Mail.send("bo", {n: 2}); expect Mail.send("ann", {n: 1}); Mail.send("ann", {n: 3})`
+  expect outcome_of(setup).stop?.problem.summary == `surprising call: Mail.send("ann", {n: 3})`
+  expect surprise_in(setup) == [
+    `closest expectation: Mail.send("ann", {n: 1}) once (line 2)`,
+    "  body.n: expected 1, got 3",
+  ]
+}
+
+// Returns the line of the closest of two expectations.
+fn closest_line(first: Str, second: Str, call: Str) -> Str {
+  if surprise_in("{first}; {second}; {call}")[0].ends_with("(line 1)") { "first" } else { "second" }
+}
+
+test "which expectation is closest doesn't depend on where it's declared" {
+  (near, far, call) = each(
+    (`allow Mail.send(1, 2)`, `expect Sms.send(3, 4)`, `Mail.send(3, 4)`),
+    (`allow Mail.quit()`, `expect Sms.ping()`, `Mail.send(3, 4)`),
+    (`allow Mail.send(1, [1, 0])`, `expect Mail.send(1, [0, 0])`, `Mail.send(1, [1, 1])`),
+    (`allow Mail.send("ann", 1)`, `expect Mail.send("bo", 1)`, `Mail.send("anne", 1)`),
+    (`expect Mail.send(1, 1)`, `allow Mail.send(1, 2)`, `Mail.send(1, 3)`),
+    (`allow Mail.send(0, 0)`, `expect Mail.send(1, 2) never`, `Mail.send(1, 3)`),
+    (`expect Mail.send(1, any) never`, `expect Mail.send(1, 3)`, `Mail.send(1, 3)`),
+  )
+  expect closest_line(near, far, call) == "first" and closest_line(far, near, call) == "second"
+}
+
+test "each kind of surprise has its reason" {
+  expect surprise_in("Mail.quit()") == ["no call had been expected or allowed"]
+  expect surprise_in("allow Sms.ping(); Mail.quit()")[1] == "  nothing was expected of Mail.quit"
+  expect surprise_in("expect Mail.quit() never; Mail.quit()")[1] == "  it forbids this call"
+  expect surprise_in("expect Sms.send(any, 0); Sms.send(1, 0); Sms.send(2, 0)")[1]
+    == "  one too many: it has already been called once, last by Sms.send(1, 0) on line 2"
+  expect surprise_in(`in order { expect Sms.ping(); expect Mail.quit() }; Mail.quit()`)[1]
+    == "  too early: it has to wait for Sms.ping() once (line 1)"
+  expect surprise_in(
+    `in order { allow Sms.ping(); expect Mail.quit() }; Mail.quit(); Sms.ping()`
+  )[1] == "  too late: its sequence has moved on to Mail.quit() once (line 2)"
+}
+
+test describe_count {
+  Count { least: 0, most: none } => "any number of times"
+  Count { least: 2, most: none } => "at least twice"
+  Count { least: 0, most: 0 }    => "never"
+  Count { least: 3, most: 3 }    => "3 times"
+  Count { least: 0, most: 1 }    => "at most once"
+  Count { least: 1, most: 2 }    => "1 to 2 times"
+}
