@@ -1,9 +1,11 @@
 // Explains what went wrong between the calls that were made and those that were expected.
 import ./differences
-import ./outcomes { Problem }
+import ./outcomes { Outcome, Problem }
 import ./patterns { Pattern }
 import ./stand_ins { Call, Count, Expectation, Ledger }
 import ./values { Value }
+
+const max_listed = 10
 
 // The ledger has to be as it was when it refused the call.
 pub fn surprise(ledger: Ledger, call: Call) -> Problem {
@@ -77,6 +79,78 @@ fn objections(ledger: Ledger, index: Size, call: Call) -> List<Text> {
 
   later = ledger.find_overtaker(index) else panic("nothing else makes a slot refuse a call")
   ["too late: its sequence has moved on to {describe(ledger.slots[later].expectation)}"]
+}
+
+// Returns a problem for each expectation that's still owed calls, up to a limit.
+pub fn outstanding(outcome: Outcome) -> List<Problem> {
+  ledger = outcome.ledger
+  var problems = List<Problem>()
+  for index, slot in ledger.slots {
+    if not slot.is_owed() { continue }
+    if problems.size == max_listed {
+      more = ledger.slots[index..].count(each => each.is_owed())
+      problems.push(Problem { summary: "... and {more} more outstanding" })
+      break
+    }
+
+    called = if slot.taken == 0 { "never called" } else { "called only {times(slot.taken)}" }
+    unmet = "{describe(slot.expectation)}, {called}"
+
+    // If the run stopped early, the call may just not have been reached.
+    problems.push(
+      if outcome.stop is none {
+        Problem { summary: "outstanding: {unmet}", details: near_miss(ledger, index) }
+      } else {
+        Problem { summary: "outstanding when it stopped: {unmet}" }
+      }
+    )
+  }
+
+  problems
+}
+
+// Finds the call that came closest to counting toward a slot, and says why it didn't.
+fn near_miss(ledger: Ledger, index: Size) -> List<Text> {
+  slot = ledger.slots[index]
+  expectation = slot.expectation
+  var candidates = List<Size>()
+  for position, entry in ledger.log {
+    if entry.slot != index and entry.call.operation == expectation.operation {
+      candidates.push(position)
+    }
+  }
+
+  position = candidates.min_by(
+    each => (argument_distance(expectation, ledger.log[each].call), each < slot.since)
+  ) else return []
+  entry = ledger.log[position]
+  reasons: List<Text> = if not expectation.fits(entry.call) {
+    argument_differences(expectation, entry.call)
+  } else if position < slot.since {
+    ["it fits, but was made before this expectation was declared"]
+  } else {
+    ["it fits, but went to {describe(ledger.slots[entry.slot].expectation)}"]
+  }
+
+  ["closest call: {describe_call(entry.call)} on line {entry.call.line}"]
+    + outcomes.indented(reasons)
+}
+
+// Lists the latest calls that the stand-ins took, with the expectation that took each.
+pub fn calls_taken(ledger: Ledger) -> List<Text> {
+  var lines = List<Text>()
+  skipped = ledger.log.size - max_listed
+  if skipped > 0 {
+    lines.push("... {skipped.with_noun("earlier call", "earlier calls")}")
+  }
+
+  for entry in ledger.log.last_items(max_listed) {
+    lines.push(
+      "{describe_call(entry.call)} satisfied line {ledger.slots[entry.slot].expectation.line}"
+    )
+  }
+
+  lines
 }
 
 // The call has to be of the expectation's operation.

@@ -1,5 +1,4 @@
 import ./machine
-import ./outcomes { Outcome }
 import ./parser
 import ./runs
 
@@ -63,4 +62,35 @@ test describe_count {
   Count { least: 3, most: 3 }    => "3 times"
   Count { least: 0, most: 1 }    => "at most once"
   Count { least: 1, most: 2 }    => "1 to 2 times"
+}
+
+fn outstanding_in(setup: Str) -> List<Text> {
+  outstanding(outcome_of(setup)).flat_map(problem => [problem.summary] + problem.details)
+}
+
+test "an outstanding expectation says how often it was called" {
+  expect outstanding_in("expect Sms.ping(); expect Mail.quit() at least 2; Mail.quit()") == [
+    "outstanding: Sms.ping() once (line 1), never called",
+    "outstanding: Mail.quit() at least twice (line 2), called only once",
+  ]
+  expect outstanding_in("expect Sms.ping(); check false")
+    == ["outstanding when it stopped: Sms.ping() once (line 1), never called"]
+}
+
+test "an outstanding expectation names the call that came closest" {
+  expect outstanding_in(
+    "allow Sms.send(any, any); expect Sms.send(1, 2); Sms.send(0, 0); Sms.send(1, 3)"
+  )[1..] == ["closest call: Sms.send(1, 3) on line 4", "  body: expected 2, got 3"]
+  expect outstanding_in("expect Sms.send(any, any); expect Sms.send(1, 2); Sms.send(1, 2)")[2]
+    == "  it fits, but went to Sms.send(any, any) once (line 1)"
+  expect outstanding_in("allow Sms.ping(); Sms.ping(); expect Sms.ping()")[2]
+    == "  it fits, but was made before this expectation was declared"
+}
+
+test "long lists of expectations and calls are cut short" {
+  setup =
+    `for n in range(0, 25) { expect Sms.send(n, 0) }; for n in range(0, 11) { Sms.send(n, 0) }`
+  expect outstanding_in(setup).last() == "... and 4 more outstanding"
+  expect calls_taken(outcome_of(setup).ledger)[..2]
+    == ["... 1 earlier call", "Sms.send(1, 0) satisfied line 1"]
 }

@@ -94,3 +94,41 @@ test "a reader that goes away ends the tool with 141" with scenarios {
     expect process.wait_for_exit(1m) == 141
   })
 }
+
+test "unmet expectations are explained" with scenarios {
+  source = `
+    service Bank {
+      charge(card, cents)
+      close()
+    }
+    scenario "paying" {
+      expect Bank.charge("visa", 100)
+      expect Bank.close()
+      Bank.charge("visa", 100)
+      scenario "and leaving" {}
+      scenario "twice" { Bank.charge("visa", 101) }
+    }
+    `
+  stdout = `
+    FAIL  paying > and leaving
+          outstanding: Bank.close() once (line 7), never called
+          calls so far:
+            Bank.charge("visa", 100) satisfied line 6
+
+    FAIL  paying > twice
+          surprising call: Bank.charge("visa", 101)
+            closest expectation: Bank.charge("visa", 100) once (line 6)
+              cents: expected 100, got 101
+            at pay.scn:10: scenario "twice" { Bank.charge("visa", 101) }
+          outstanding when it stopped: Bank.close() once (line 7), never called
+          calls so far:
+            Bank.charge("visa", 100) satisfied line 6
+
+    0 passed, 2 failed
+
+    `
+  with_tool(() => {
+    write_file("pay.scn", source)
+    expect run_command("pay.scn") == CommandResult { exit_code: 1, stdout }
+  })
+}

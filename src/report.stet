@@ -1,5 +1,6 @@
 // Words the results for a person to read.
 import printf
+import ./explanations
 import ./outcomes { Location, Outcome, indented }
 import ./runs { Run }
 import ./tokens { SourceError }
@@ -19,12 +20,21 @@ pub fn result(file: SourceFile, run: Run, outcome: Outcome) -> List<Text> {
   if outcome.is_pass() { return printable(["pass  {run.title()}"]) }
   var reasons = List<Text>()
   if outcome.stop is some(stop) {
-    reasons.push(stop.problem.summary)
-    reasons.append(indented(stop.problem.details + trace(file, stop.trace)))
+    reasons.append(section(stop.problem.summary, stop.problem.details + trace(file, stop.trace)))
+  }
+
+  for problem in explanations.outstanding(outcome) {
+    reasons.append(section(problem.summary, problem.details))
+  }
+
+  if not (outcome.ledger.is_satisfied() or outcome.ledger.log.is_empty()) {
+    reasons.append(section("calls so far:", explanations.calls_taken(outcome.ledger)))
   }
 
   printable(["FAIL  {run.title()}"] + reasons.map(line => "      {line}") + [""])
 }
+
+fn section(heading: Str, lines: [Text]) -> List<Text> { ["{heading}"] + indented(lines) }
 
 // Titles, file names and source lines may hold anything, so they mustn't reach a terminal raw.
 fn printable(lines: [Text]) -> List<Text> {

@@ -28,8 +28,8 @@ pub data Expectation {
   line: Int,
 }
 
-// An expectation, and how many calls it has taken.
-pub data Slot { expectation: Expectation, taken: Size }
+// An expectation, and how many calls it has taken. It only sees the log from the index `since`.
+pub data Slot { expectation: Expectation, taken: Size, since: Size }
 
 // A call, and the index of the one slot that took it.
 pub data Entry { call: Call, slot: Size }
@@ -76,10 +76,10 @@ pub fn Slot.is_owed(self) -> Bool { @taken < @expectation.count.least }
 pub fn Slot.is_full(self) -> Bool { @expectation.count.most is some(most) and @taken >= most }
 
 pub fn Ledger.declare(edit self, take expectation: Expectation) {
-  claim @slots == old @slots + [Slot { expectation: old expectation, taken: 0 }]
+  claim @slots == old @slots + [Slot { expectation: old expectation, taken: 0, since: @log.size }]
   claim @log == old @log and @surprise == old @surprise
 
-  @slots.push(Slot { expectation, taken: 0 })
+  @slots.push(Slot { expectation, taken: 0, since: @log.size })
 }
 
 // Returns the reply, or none if the call is a surprise.
