@@ -8,7 +8,11 @@ const services = "service Mail \{ send(to, body)\nquit() }\nservice Sms \{ send(
 fn outcome_of(setup: Str) -> Outcome {
   program = parser.parse("scenario \"s\" \{ {setup.replace(";", "\n")} }\n{services}")
   var found = List<Outcome>()
-  runs.visit_all(program, run => found.push(machine.perform(program, run, 100_000)))
+  runs.visit_selected(
+    program,
+    runs.Selection {},
+    run => found.push(machine.perform(program, run, 100_000)),
+  )
   found[0]
 }
 

@@ -141,7 +141,7 @@ test "the built-in functions refuse what they can't do" {
 fn outcomes_of(source: Str) -> List<Outcome> {
   program = parser.parse(source)
   var found = List<Outcome>()
-  runs.visit_all(program, run => found.push(perform(program, run, 100_000)))
+  runs.visit_selected(program, runs.Selection {}, run => found.push(perform(program, run, 100_000)))
   found
 }
 

@@ -11,17 +11,48 @@ import ./runs
 import ./syntax { Program }
 import ./tally { Tally }
 
+const default_max_steps = 10_000_000
+
 type Files = List<cli.File> where it.size > 0
 type StepLimit = Size where it >= 1
 
-// Runs every innermost scenario, each from a clean start.
-data Options {
-  files: Files,
-  quiet: Bool,                        // print only the failures and the totals
-  max_steps: StepLimit = 10_000_000,  // fail a run that takes more steps than this
+// Line numbers, with commas between them.
+data Lines { numbers: List<Int> }
+
+Lines is Shown {
+  fn text(self) -> Text { @numbers.map(number => "{number}").join(",") }
 }
 
-Options is cli.Cli { files as "FILE", quiet as "-q --quiet" }
+Lines is FromText {
+  misfit = "must be line numbers, with commas between them"
+
+  fn read(text: Str) -> Lines? {
+    var numbers = List<Int>()
+    for piece in text.split(',') { numbers.push(try piece.to_int()) }
+    Lines { numbers }
+  }
+}
+
+// Runs every innermost scenario once for each example row, each time from a clean start.
+data Options {
+  files: Files,
+  line: Lines?,  // run only what goes through all of these lines, as in 12 or 12,30
+  only: Text?,  // run only what has this text in its full title
+  quiet: Bool,  // print only the failures and the totals
+  max_steps: StepLimit = default_max_steps,  // fail a run that takes more steps than this
+} where line is none or files.size == 1, "--line needs a single file"
+
+Options is cli.Cli {
+  files as "FILE", line as "--line LINES", quiet as "-q --quiet"
+}
+
+fn Options.selection(self) -> runs.Selection {
+  runs.Selection { lines: @line?.numbers else [], title_part: @only else "" }
+}
+
+fn Options.rerun_command(self) -> Text {
+  if @max_steps == default_max_steps { "scenario" } else { "scenario --max-steps {@max_steps}" }
+}
 
 // Prints the file's errors and returns none, if it has any.
 fn load(file: SourceFile, source: Str) -> Program? {
@@ -48,11 +79,11 @@ fn run_file(path: Path, name: Str, options: Options, edit tally: Tally) {
     return
   }
 
-  runs.visit_all(program, run => {
+  runs.visit_selected(program, options.selection(), run => {
     outcome = machine.perform(program, run, options.max_steps)
     if outcome.is_pass() { tally.passed += 1 } else { tally.failed += 1 }
     if not (options.quiet and outcome.is_pass()) {
-      for line in report.result(file, run, outcome) { Console.print(line) }
+      for line in report.result(file, run, outcome, options.rerun_command()) { Console.print(line) }
     }
   })
 }

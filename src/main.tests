@@ -35,6 +35,7 @@ test "a failure is traced, and exits with 1" with scenarios {
           error: 90 / 0 divides by zero
             at mixed.scn:2, in share: return total / people
             at mixed.scn:8: scenario "for nobody" { check share(total, 0) == 0 }
+          rerun: scenario mixed.scn --line 8
 
     pass  fine
     2 passed, 1 failed
@@ -114,6 +115,7 @@ test "unmet expectations are explained" with scenarios {
           outstanding: Bank.close() once (line 7), never called
           calls so far:
             Bank.charge("visa", 100) satisfied line 6
+          rerun: scenario pay.scn --line 9
 
     FAIL  paying > twice
           surprising call: Bank.charge("visa", 101)
@@ -123,6 +125,7 @@ test "unmet expectations are explained" with scenarios {
           outstanding when it stopped: Bank.close() once (line 7), never called
           calls so far:
             Bank.charge("visa", 100) satisfied line 6
+          rerun: scenario pay.scn --line 10
 
     0 passed, 2 failed
 
@@ -130,5 +133,27 @@ test "unmet expectations are explained" with scenarios {
   with_tool(() => {
     write_file("pay.scn", source)
     expect run_command("pay.scn") == CommandResult { exit_code: 1, stdout }
+  })
+}
+
+test "runs are selected by line or by title" with scenarios {
+  with_tool(() => {
+    alone = CommandResult { stdout: "pass  a bill > for three\n1 passed, 0 failed\n" }
+    expect run_command("mixed.scn --line 5,7") == alone
+    expect run_command("mixed.scn ok.scn --only three") == alone
+    nothing = CommandResult { exit_code: 2, stdout: "no scenarios to run\n" }
+    expect run_command("mixed.scn --line 2") == nothing
+    expect run_command("mixed.scn --only four") == nothing
+    expect run_command("mixed.scn --line 7,x").stderr.contains("must be line numbers")
+    expect run_command("mixed.scn ok.scn --line 7").stderr.contains("--line needs a single file")
+  })
+}
+
+test "a failure's rerun command repeats it" with scenarios {
+  with_tool(() => {
+    write_file("-it's.scn", mixed)
+    first = run_command(`--max-steps 5 --only three -- "-it's.scn"`)
+    command = first.stdout.cut_text("rerun: scenario ").1?.cut('\n').0 else panic("it fails")
+    expect run_command(command).stdout.replace("./-", "-") == first.stdout.replace("./-", "-")
   })
 }

@@ -82,9 +82,10 @@ fn parameter_list(edit input: Reader) -> List<Name> {
 fn scenario(edit input: Reader) -> Frozen<Scenario> {
   max_depth max_source_nesting
 
+  first_line = input.peek().at.line
   input.demand("scenario")
   title = input.eat_text() else fail input.unexpected("a title in quotes")
-  var found = Scenario { title }
+  var found = Scenario { title, first_line, last_line: first_line }
   input.demand("\{")
   while not input.eat_closing_brace() {
     if input.sees("scenario") {
@@ -104,6 +105,7 @@ fn scenario(edit input: Reader) -> Frozen<Scenario> {
     input.end_line()
   }
 
+  found.last_line = input.previous_line()
   Frozen.of(found)
 }
 

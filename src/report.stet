@@ -1,5 +1,6 @@
 // Words the results for a person to read.
 import printf
+import shlex
 import ./explanations
 import ./outcomes { Location, Outcome, indented }
 import ./runs { Run }
@@ -15,8 +16,9 @@ pub fn source_error(file: SourceFile, error: SourceError) -> Text {
   printf.replace_control_chars("{file.name}:{error.at.line}:{error.at.column}: {error.message}")
 }
 
-// Returns the verdict's line, and for a failure the reasons below it.
-pub fn result(file: SourceFile, run: Run, outcome: Outcome) -> List<Text> {
+// Returns the verdict's line, and for a failure the reasons below it. `command` is how a rerun
+// has to begin, to get the same result.
+pub fn result(file: SourceFile, run: Run, outcome: Outcome, command: Str) -> List<Text> {
   if outcome.is_pass() { return printable(["pass  {run.title()}"]) }
   var reasons = List<Text>()
   if outcome.stop is some(stop) {
@@ -31,6 +33,9 @@ pub fn result(file: SourceFile, run: Run, outcome: Outcome) -> List<Text> {
     reasons.append(section("calls so far:", explanations.calls_taken(outcome.ledger)))
   }
 
+  operand = if file.name.starts_with("-") { "./{file.name}" } else { "{file.name}" }
+  lines = run.lines().map(line => "{line}").join(",")
+  reasons.push("rerun: {command} {shlex.quote(operand)} --line {lines}")
   printable(["FAIL  {run.title()}"] + reasons.map(line => "      {line}") + [""])
 }
 

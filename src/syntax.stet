@@ -17,6 +17,8 @@ pub data Program {
 
 pub data Scenario {
   title: Text,
+  first_line: Int,
+  last_line: Int,
   examples: Table? = none,
   setup: List<Statement> = [],
   children: List<Frozen<Scenario>> = [],

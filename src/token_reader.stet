@@ -17,6 +17,9 @@ pub fn Reader.peek(self, ahead: Size = 0) -> read Token {
   @tokens[min(@next + ahead, @tokens.size - 1)]
 }
 
+// Returns the line of the token that was read last.
+pub fn Reader.previous_line(self) -> Int { @tokens[@next - 1].at.line }
+
 pub fn Reader.advance(edit self) { @next += 1 }
 
 pub fn Reader.sees(self, spelling: Str) -> Bool { @peek().spelling == spelling }
