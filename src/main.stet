@@ -1,4 +1,4 @@
-// scenario FILE...
+// scenario PATH...
 //
 // Reads scenario files, runs them and prints the results. Only this module uses ports.
 import cli
@@ -33,7 +33,8 @@ Lines is FromText {
   }
 }
 
-// Runs every innermost scenario once for each example row, each time from a clean start.
+// Runs every innermost scenario once for each example row, each time from a clean start. A PATH is
+// a file, or a folder to search for .scn files.
 data Options {
   files: Files,
   line: Lines?,  // run only what goes through all of these lines, as in 12 or 12,30
@@ -43,7 +44,7 @@ data Options {
 } where line is none or files.size == 1, "--line needs a single file"
 
 Options is cli.Cli {
-  files as "FILE", line as "--line LINES", quiet as "-q --quiet"
+  files as "PATH", line as "--line LINES", quiet as "-q --quiet"
 }
 
 fn Options.selection(self) -> runs.Selection {
@@ -66,12 +67,35 @@ fn load(file: SourceFile, source: Str) -> Program? {
   if errors.is_empty() { program } else { none }
 }
 
-fn run_file(path: Path, name: Str, options: Options, edit tally: Tally) {
-  source = io.read_text(path) catch e {
-    io.print_error("scenario: {e}")
-    tally.bad_files += 1
-    return
+fn unreadable(error: io.Error, edit tally: Tally) {
+  io.print_error("scenario: {error}")
+  tally.bad_files += 1
+}
+
+fn run_operand(operand: cli.File, options: Options, edit tally: Tally) {
+  path = operand.path()
+
+  // With --line, a folder is reported as a file that can't be read.
+  if io.stat(path)?.kind != :folder or options.line is not none {
+    return run_file(path, operand.text(), options, edit tally)
   }
+
+  entries = io.walk(
+    path,
+    below => not is_hidden(below),
+    on_failure: (_, error) => unreadable(error, edit tally),
+  )
+  for entry in entries {
+    if entry.name.ends_with(".scn") and not is_hidden(entry.name) and entry.stat.kind != :folder {
+      run_file(entry.path, "{operand.text().trim_suffix("/")}/{entry.name}", options, edit tally)
+    }
+  }
+}
+
+fn is_hidden(name: Str) -> Bool { name.starts_with(".") or name.contains("/.") }
+
+fn run_file(path: Path, name: Str, options: Options, edit tally: Tally) {
+  source = io.read_text(path) catch e { return unreadable(e, edit tally) }
 
   file = SourceFile { name, lines: source.lines() }
   program = load(file, source) else {
@@ -91,7 +115,10 @@ fn run_file(path: Path, name: Str, options: Options, edit tally: Tally) {
 fn main() -> u8 {
   options = cli.read<Options>("scenario") catch e { return cli.report(e) }
   var tally = Tally {}
-  for file in options.files { run_file(file.path(), file.text(), options, edit tally) }
+  for operand in options.files {
+    run_operand(operand, options, edit tally) catch e { unreadable(e, edit tally) }
+  }
+
   Console.print(tally.summary())
   tally.exit_code()
 }

@@ -157,3 +157,19 @@ test "a failure's rerun command repeats it" with scenarios {
     expect run_command(command).stdout.replace("./-", "-") == first.stdout.replace("./-", "-")
   })
 }
+
+test "a folder's .scn files are run in order of name, apart from hidden ones" with scenarios {
+  files = [
+    ("specs/b.scn", `scenario "b" { check false }`),
+    ("specs/a/deep.scn", `scenario "a" {}`),
+    ("specs/notes.txt", "?"),
+    ("specs/.draft.scn", "?"),
+    ("specs/.git/old.scn", "?"),
+  ]
+  scenarios.run(main, autostart: false, files: files.map(x => (x.0, x.1.bytes)), () => {
+    ran = run_command(each("specs", "specs/"))
+    expect ran.exit_code == 1 and ran.stderr == "" and ran.stdout.starts_with("pass  a\nFAIL  b\n")
+    expect ran.stdout.ends_with("rerun: scenario specs/b.scn --line 1\n\n1 passed, 1 failed\n")
+    expect run_command("specs --line 1").exit_code == 2
+  })
+}
