@@ -173,3 +173,105 @@ test "a folder's .scn files are run in order of name, apart from hidden ones" wi
     expect run_command("specs --line 1").exit_code == 2
   })
 }
+
+// Ways for a scenario's setup to leave something behind, if runs weren't kept apart.
+table Setup   | source: Str                                      | is_fatal: Bool {
+  plain       | "check true"                                     | false
+  uses_reply  | "expect S.f(1) returns 1 then returns 2\ncheck [S.f(1), S.f(1)] == [1, 2]" | false
+  orders      | "in order \"shared\" \{ expect S.f(2) }\nS.f(2)" | false
+  leaves_owed | "expect S.f(3)"                                  | true
+  surprises   | "S.f(4)"                                         | true
+  throws      | "fail 1"                                         | true
+  spins       | "while true \{}"                                 | true
+}
+
+type Few = Int where 0 <= it <= 2
+type Nodes = List<Node> where it.size <= 5
+
+// A scenario, which first closes up to `closes` of those that are open.
+data Node { setup: Setup, rows: Few, closes: Few }
+
+// A run that the model expects, or the start of some. `order` has each scenario and row on the way.
+data Route {
+  title: Text,
+  trail: List<Int>,
+  row_lines: List<Int>,
+  line: Int,
+  is_fatal: Bool,
+  order: List<Int>,
+}
+
+// Each scenario adds its number to `trail`, and checks that only those above it have.
+fn write_tree(nodes: [Node]) -> (Text, List<Route>) {
+  var source = "service S \{ f(x) }\nscenario \"top\" \{\nlet trail = []\n"
+  root = Route { title: "top", trail: [], row_lines: [], line: 2, is_fatal: false, order: [] }
+  var open: List<List<Route>> = [[root]], routes: List<Route> = [root]
+  for id, node in nodes {
+    for _ in 0..min(node.closes, open.size - 1) {
+      source.add("}\n")
+      _ = open.pop()
+    }
+
+    parents = copy open[open.size - 1]
+    line = source.count("\n") + 1
+    trail = parents[0].trail + [id]
+    source.add("scenario \"s{id}\" \{\n")
+    if node.rows > 0 {
+      source.add("examples \{ | c{id} |\n{["| 0 |\n", "| 1 |\n"][..node.rows].join("")}}\n")
+    }
+
+    source.add("trail += [{id}]\ncheck trail == {trail}\n{node.setup.source}\n")
+    var here = List<Route>()
+    for parent in parents {
+      for row in 0..max(node.rows, 1) {
+        here.push(Route {
+          title: "{parent.title} > s{id}" + if node.rows > 0 { " [c{id} = {row}]" } else { "" },
+          trail,
+          row_lines: if node.rows > 0 {
+            parent.row_lines + [line + 2 + row]
+          } else {
+            parent.row_lines
+          },
+          line,
+          is_fatal: parent.is_fatal or node.setup.is_fatal,
+          order: parent.order + [id, row],
+        })
+      }
+    }
+
+    routes.retain(route => route.line != parents[0].line)
+    routes.extend(here)
+    open.push(here)
+  }
+
+  (source + "}\n".repeat(open.size), routes.sorted_by(route => route.order))
+}
+
+test "the full run is each expected run's own report, one after another" (nodes: Nodes)
+    with scenarios {
+  set_time_limit(120s)
+  (source, routes) = write_tree(nodes)
+  with_tool(() => {
+    write_file("t.scn", source)
+    var reports = ""
+    for route in routes {
+      lines = ([route.line] + route.row_lines).map(line => "{line}").join(",")
+      alone = run_command("t.scn --max-steps 500 --line {lines}")
+      (verdict, totals) = if route.is_fatal {
+        ("FAIL", "0 passed, 1 failed\n")
+      } else {
+        ("pass", "1 passed, 0 failed\n")
+      }
+
+      expect alone.stdout.starts_with("{verdict}  {route.title}\n")
+        and alone.stdout.ends_with(totals)
+      expect alone.stdout.contains(" --line {lines}\n") == route.is_fatal
+      reports.add(alone.stdout.trim_suffix(totals))
+    }
+
+    failed = routes.count(route => route.is_fatal)
+    full = run_command("t.scn --max-steps 500")
+    expect full.stdout == "{reports}{routes.size - failed} passed, {failed} failed\n"
+    expect full.exit_code == if failed > 0 { 1 } else { 0 }
+  })
+}
