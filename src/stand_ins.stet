@@ -133,9 +133,7 @@ pub fn Ledger.find_ban(self, call: Call) -> Size? {
 pub fn Ledger.find_awaited(self, index: Size) -> Size? {
   if @slots[index].expectation.turn is none { return none }
   for earlier in 0..index {
-    if @slots[earlier].is_owed() and @slots[earlier].is_ordered_with(@slots[index]) {
-      return earlier
-    }
+    if @slots[earlier].holds_back(@slots[index]) { return earlier }
   }
 
   none
@@ -145,11 +143,15 @@ pub fn Ledger.find_awaited(self, index: Size) -> Size? {
 pub fn Ledger.find_overtaker(self, index: Size) -> Size? {
   if @slots[index].expectation.turn is none { return none }
   for later in index + 1..@slots.size {
-    if @slots[later].taken > 0 and @slots[later].is_ordered_with(@slots[index]) { return later }
+    if @slots[later].has_overtaken(@slots[index]) { return later }
   }
 
   none
 }
+
+fn Slot.holds_back(self, later: Slot) -> Bool { @is_owed() and @is_ordered_with(later) }
+
+fn Slot.has_overtaken(self, earlier: Slot) -> Bool { @taken > 0 and @is_ordered_with(earlier) }
 
 fn Slot.is_ordered_with(self, other: Slot) -> Bool {
   @expectation.turn is some(mine)
@@ -163,6 +165,7 @@ fn Ledger.choose(self, call: Call) -> Size? {
   claim if result is some(index) { is_first_choice(@slots, index, call) }
 
   if @find_ban(call) is not none { return none }
+  frontiers = @frontiers()
   var best: Size? = none
   for index, slot in @slots {
     invariant if best is some(chosen) { chosen < index and can_take(@slots, chosen, call) }
@@ -174,10 +177,39 @@ fn Ledger.choose(self, call: Call) -> Size? {
 
     if best is some(chosen) and not slot.outranks(@slots[chosen]) { continue }
     if slot.is_full() or not slot.expectation.fits(call) { continue }
+    if @is_outside_frontier(index, frontiers) { continue }
     if @find_awaited(index) is none and @find_overtaker(index) is none { best = index }
   }
 
   best
+}
+
+// How far a sequence has got. It rules out most of a long sequence's slots without a search for
+// each.
+data Frontier { first_owed: Size? = none, last_taken: Size? = none }
+
+fn Ledger.frontiers(self) -> Map<Size, Frontier> {
+  var frontiers = Map<Size, Frontier>()
+  for index, slot in @slots {
+    turn = slot.expectation.turn else continue
+    edit frontier = frontiers.get_or_insert(turn.sequence, Frontier {})
+    if slot.is_owed() and frontier.first_owed is none { frontier.first_owed = index }
+    if slot.taken > 0 { frontier.last_taken = index }
+  }
+
+  frontiers
+}
+
+// The frontier only suggests which slots to look at, so a wrong one would just be slower.
+fn Ledger.is_outside_frontier(self, index: Size, frontiers: Map<Size, Frontier>) -> Bool {
+  slot = @slots[index]
+  turn = slot.expectation.turn else return false
+  frontier = frontiers.get(turn.sequence) else return false
+  if frontier.first_owed is some(earlier) and earlier < index and @slots[earlier].holds_back(slot) {
+    return true
+  }
+
+  frontier.last_taken is some(later) and later > index and @slots[later].has_overtaken(slot)
 }
 
 fn Slot.outranks(self, other: Slot) -> Bool {
