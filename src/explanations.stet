@@ -93,8 +93,8 @@ pub fn outstanding(outcome: Outcome) -> List<Problem> {
       break
     }
 
-    called = if slot.taken == 0 { "never called" } else { "called only {times(slot.taken)}" }
-    unmet = "{describe(slot.expectation)}, {called}"
+    got = if slot.taken == 0 { "no calls" } else { "only {slot.taken.with_noun("call", "calls")}" }
+    unmet = "{describe(slot.expectation)}, which got {got}"
 
     // If the run stopped early, the call may just not have been reached.
     problems.push(

@@ -74,11 +74,11 @@ fn outstanding_in(setup: Str) -> List<Text> {
 
 test "an outstanding expectation says how often it was called" {
   expect outstanding_in("expect Sms.ping(); expect Mail.quit() at least 2; Mail.quit()") == [
-    "outstanding: Sms.ping() once (line 1), never called",
-    "outstanding: Mail.quit() at least twice (line 2), called only once",
+    "outstanding: Sms.ping() once (line 1), which got no calls",
+    "outstanding: Mail.quit() at least twice (line 2), which got only 1 call",
   ]
   expect outstanding_in("expect Sms.ping(); check false")
-    == ["outstanding when it stopped: Sms.ping() once (line 1), never called"]
+    == ["outstanding when it stopped: Sms.ping() once (line 1), which got no calls"]
 }
 
 test "an outstanding expectation names the call that came closest" {

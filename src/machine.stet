@@ -21,8 +21,8 @@ const items_per_step = 10
 
 type Machine {
   program: read Program,
-  max_steps: Size,
-  steps: Size = 0,
+  max_steps: Int,
+  steps: Int = 0,
   ledger: Ledger = Ledger(),
   // How many scenarios enclose the one whose setup is running.
   scenario_depth: Size = 0,
@@ -50,7 +50,7 @@ type Flow = onward | stop_loop | next_round | returned(Value)
 
 // Carries out one run from a clean start. It can't use a port or change its arguments, and there's
 // nothing else that runs could share, so no run can affect another.
-pub fn perform(program: Program, run: Run, max_steps: Size) -> Outcome uses nothing {
+pub fn perform(program: Program, run: Run, max_steps: Int) -> Outcome uses nothing {
   var machine = Machine { program, max_steps }
   machine.run_levels(run) catch e {
     problem = match e {

@@ -14,7 +14,7 @@ import ./tally { Tally }
 const default_max_steps = 10_000_000
 
 type Files = List<cli.File> where it.size > 0
-type StepLimit = Size where it >= 1
+type StepLimit = Int where it >= 1
 
 // Line numbers, with commas between them.
 data Lines { numbers: List<Int> }

@@ -112,7 +112,7 @@ test "unmet expectations are explained" with scenarios {
     `
   stdout = `
     FAIL  paying > and leaving
-          outstanding: Bank.close() once (line 7), never called
+          outstanding: Bank.close() once (line 7), which got no calls
           calls so far:
             Bank.charge("visa", 100) satisfied line 6
           rerun: scenario pay.scn --line 9
@@ -122,7 +122,7 @@ test "unmet expectations are explained" with scenarios {
             closest expectation: Bank.charge("visa", 100) once (line 6)
               cents: expected 100, got 101
             at pay.scn:10: scenario "twice" { Bank.charge("visa", 101) }
-          outstanding when it stopped: Bank.close() once (line 7), never called
+          outstanding when it stopped: Bank.close() once (line 7), which got no calls
           calls so far:
             Bank.charge("visa", 100) satisfied line 6
           rerun: scenario pay.scn --line 10
