@@ -275,3 +275,34 @@ test "the full run is each expected run's own report, one after another" (nodes:
     expect full.exit_code == if failed > 0 { 1 } else { 0 }
   })
 }
+
+const checkout: [u8] = embed "../examples/checkout.scn"
+const mistakes: [u8] = embed "../examples/mistakes.scn"
+const mistakes_report: [u8] = embed "../examples/mistakes.out"
+
+test "the examples do what they say" with scenarios {
+  files = [("examples/checkout.scn", checkout), ("examples/mistakes.scn", mistakes)]
+  scenarios.run(main, autostart: false, files: files, () => {
+    expect run_command("-q examples/checkout.scn")
+      == CommandResult { stdout: "7 passed, 0 failed\n" }
+    expect run_command("examples/mistakes.scn")
+      == CommandResult { exit_code: 1, stdout: mistakes_report.utf8_lossy() }
+  })
+}
+
+// The machine panics at anything that the checker should have refused.
+test "an example with a piece cut out is refused or run, and never crashes" (start: u16, size: u8) {
+  example = each(checkout, mistakes)
+  from = Int(start) % example.size
+  source = concat([example[..from], example[min(from + size % 24, example.size)..]]).utf8_lossy()
+  program = parser.parse(source) catch _ { return }
+  if not checker.find_errors(program).is_empty() { return }
+  file = SourceFile { name: "cut.scn", lines: source.lines() }
+  runs.visit_selected(program, runs.Selection {}, run => {
+    outcome = machine.perform(program, run, 10_000)
+    lines = report.result(file, run, outcome, "scenario")
+
+    // A failure has its title, at least one reason, a rerun command and a blank line.
+    expect if outcome.is_pass() { lines.size == 1 } else { lines.size >= 4 }
+  })
+}
