@@ -21,6 +21,7 @@ test "a variable ends with its block, and can't hide another" {
     == ["2: there's no variable `m` here"]
   expect complaints(`fn f(a) {; if true { let a = 1 }; return a }`)
     == ["2: `a` is already declared on line 1"]
+  expect complaints(`fn f() { let a = not a }`) == ["1: there's no variable `a` here"]
   expect complaints(`fn f() { let a = a }`) == ["1: there's no variable `a` here"]
 }
 

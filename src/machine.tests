@@ -133,6 +133,9 @@ test "the built-in functions refuse what they can't do" {
   expect value_of("size(1)") == "needed a text, a list or a record, but got 1"
   expect value_of("slice([1], 1, 2)") == "[1] has no slice from 1 to 2"
   expect value_of(`join([1], "")`) == "needed a text, but got 1"
+  expect value_of("slice(1, 0, 0)") == "needed a text or a list, but got 1"
+  expect value_of("range(0, none)") == "needed a number, but got none"
+  expect value_of("keys([])") == "needed a record, but got []"
   expect value_of("sorted([none, none])") == "can't use `<` on none and none"
   expect value_of("range(-9223372036854775807, 9223372036854775807)")
     == "a value holds more than 10,000,000 items and bytes"
@@ -357,4 +360,8 @@ test "an optional step can be skipped, but not returned to" {
 test "a sequence ends with its block, even if a failure left it" {
   setup = `try { in order { expect S.f(1); fail 0 } } catch e { expect S.f(2) }`
   expect passing_orders(setup, ["1,2", "2,1"]).size == 2
+}
+
+test "a function that reaches its end returns none" {
+  expect verdicts("fn f() \{}\nscenario \"s\" \{ check not f() != none }") == ["pass"]
 }

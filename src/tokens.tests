@@ -25,6 +25,7 @@ test complaint {
   "1.5"                 => "1: numbers are whole, so count in a smaller unit, such as cents"
   "9223372036854775807" => "accepted"
   "9223372036854775808" => "1: `9223372036854775808` isn't a number that fits in 64 bits"
+  `"\q"`                => `1: a \ in a text is followed by n, r, t, ", \ or u{hex}`
   "3x"                  => "1: `3x` isn't a number that fits in 64 bits"
   `"\u{d800}"`          => `1: a \ in a text is followed by n, r, t, ", \ or u{hex}`
 }
