@@ -18,3 +18,17 @@
 5. A surprising call (unexpected, forbidden, one too many or out of order) always fails its scenario,
    even if the code under test catches failures.
 6. The command exits with 0 only if something ran, every file was understood, and every run passed.
+
+## Other rules
+LANGUAGE.md has the rules of the language itself.
+- Files run in the order given, a folder's by name, and runs in the order written. A folder's hidden
+  files and folders are skipped.
+- Errors in files go to standard error. Only a file's first syntax error is shown, but all of its
+  wrong names are. Either stops the whole file, even if `--line` or `--only` selects another part.
+- A scenario with no checks and no expectations passes, if it makes no call and raises nothing.
+- `--line` needs a single file. Several lines narrow the selection, and so does adding `--only`.
+- The closest expectation is a `never` that fits, or else is chosen by operation, then by the fewest
+  wrong arguments, the fewest differences inside them, the most alike texts, and which is still owed.
+- A report cuts a value at 160 bytes, and lists at most ten differences for a value, ten outstanding
+  expectations and the last ten calls. A list's indexes are those of the value that was got.
+- Control characters in titles, file names and source lines are replaced when they're printed.
