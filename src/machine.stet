@@ -4,6 +4,7 @@ part machine_checks, machine_services
 import ./builtins { Builtin }
 import ./differences
 import ./explanations
+import ./meter { Meter }
 import ./operators
 import ./operators { Arithmetic, Comparison }
 import ./outcomes { Location, Outcome, Problem, Stop }
@@ -16,13 +17,9 @@ import ./values { Mistake, Value }
 // This many levels of expressions, and as many of blocks, fit on the stack.
 const max_levels = 4000
 
-// Copying or comparing this many items or bytes counts as one step.
-const items_per_step = 10
-
 type Machine {
   program: read Program,
-  max_steps: Int,
-  steps: Int = 0,
+  meter: Meter,
   ledger: Ledger = Ledger(),
   // How many scenarios enclose the one whose setup is running.
   scenario_depth: Size = 0,
@@ -51,7 +48,7 @@ type Flow = onward | stop_loop | next_round | returned(Value)
 // Carries out one run from a clean start. It can't use a port or change its arguments, and there's
 // nothing else that runs could share, so no run can affect another.
 pub fn perform(program: Program, run: Run, max_steps: Int) -> Outcome uses nothing {
-  var machine = Machine { program, max_steps }
+  var machine = Machine { program, meter: Meter(max_steps) }
   machine.run_levels(run) catch e {
     problem = match e {
       Problem(problem) => problem
@@ -86,19 +83,9 @@ fn Machine.trace(self) -> List<Location> {
 
 fn Frame.location(self) -> Location { Location { line: @line, function: @function } }
 
-// Counts a step that handles this many items or bytes.
-fn Machine.spend(edit self, items: Int) {
-  cost = 1 + items / items_per_step
-  if cost > @max_steps - @steps {
-    fail Mistake { message: "still running after {@max_steps.with_commas()} steps (--max-steps)" }
-  }
-
-  @steps += cost
-}
-
 // Counts the work of building a value whose parts already existed.
 fn Machine.built(edit self, take value: Value) -> Value {
-  @spend(value.width())
+  @meter.spend(value.width())
   value
 }
 
@@ -115,7 +102,7 @@ fn Machine.run_block(edit self, statements: [Statement]) -> Flow {
 
 fn Machine.execute(edit self, statement: Statement) -> Flow {
   @frame.line = statement.at.line
-  @spend(0)
+  @meter.spend(0)
   match statement.action {
     :define(name, value) => @set(name.text, @evaluate(value))
     :assign(assignment) => @assign(assignment)
@@ -148,7 +135,7 @@ fn Machine.run_branch(edit self, branches: [Branch], otherwise: [Statement]) -> 
 
 fn Machine.run_for(edit self, name: Str, list: Value, body: [Statement]) -> Flow {
   for item in list.as_list() {
-    @spend(0)
+    @meter.spend(0)
     @set(name, item)
     match @run_block(body) {
       :onward | :next_round => {}
@@ -187,7 +174,7 @@ fn Machine.run_attempt(edit self, body: [Statement], caught: Str, handler: [Stat
 fn Machine.call(edit self, name: Str, arguments: [Value]) -> Value {
   if @program.functions.get(name) is some(function) { return @call_function(function, arguments) }
   builtin = Builtin.from_name(name) else panic("names are checked before a run")
-  @spend(builtin.work(arguments))
+  @meter.spend(builtin.work(arguments))
   @built(builtin.apply(arguments))
 }
 
@@ -233,7 +220,7 @@ fn Machine.assign(edit self, assignment: Assignment) {
 fn Machine.evaluate(edit self, expression: Expression) -> Value {
   max_depth max_levels
 
-  @spend(0)
+  @meter.spend(0)
   match expression {
     :literal(value) => value
     :variable(name) => @variable(name.text)
@@ -275,7 +262,7 @@ fn Machine.is_true(edit self, condition: Expression) -> Bool {
 }
 
 fn Machine.part(edit self, whole: Value, key: Value) -> Value {
-  @spend(key.width())
+  @meter.spend(key.width())
   operators.part(whole, key)
 }
 
@@ -284,6 +271,6 @@ fn Machine.calculate(edit self, left: Value, operator: Arithmetic, right: Value)
 }
 
 fn Machine.compare(edit self, left: Value, comparison: Comparison, right: Value) -> Bool {
-  @spend(comparison.work(left, right))
+  @meter.spend(comparison.work(left, right))
   comparison.apply(left, right)
 }

@@ -22,7 +22,7 @@ const functions = `
 
 fn value_of(source: Str) -> Text {
   program = parser.parse(functions)
-  var input = Reader(source), machine = Machine { program, max_steps: 100_000 }
+  var input = Reader(source), machine = Machine { program, meter: Meter(100_000) }
   expression = expressions.parse(edit input)
   machine.evaluate(expression).source() catch Mistake(mistake) { mistake.message }
 }
@@ -58,7 +58,7 @@ test value_of {
 fn final_x(source: Str) -> Text {
   program = parser.parse(functions)
   var input = Reader("\{ {source.replace(";", "\n")} }")
-  var machine = Machine { program, max_steps: 100_000 }
+  var machine = Machine { program, meter: Meter(100_000) }
   body = statements.block(edit input) catch SourceError(error) { return error.message }
   _ = machine.run_block(body) catch e {
     return match e {

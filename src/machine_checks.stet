@@ -27,7 +27,7 @@ fn Machine.demand_true(edit self, condition: Expression) {
 }
 
 fn Machine.demand_fit(edit self, value: Value, pattern: Pattern<Value>, summary: Str) {
-  @spend(value.weight())
+  @meter.spend(value.weight())
   if patterns.fits(pattern, value) { return }
   fail Problem { summary, details: differences.explain(pattern, value) }
 }
@@ -43,7 +43,7 @@ fn Machine.failure_of(edit self, subject: Expression) -> Value {
 }
 
 fn Machine.resolve(edit self, pattern: Pattern<Expression>) -> Pattern<Value> {
-  @spend(0)
+  @meter.spend(0)
   match pattern {
     :anything => :anything
     :compare(comparison, operand) => {

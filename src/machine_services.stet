@@ -98,7 +98,7 @@ fn Machine.call_service(
   operation: syntax.Operation,
   take arguments: List<Value>,
 ) -> Value {
-  @spend(@ledger.slots.size + arguments.sum(argument => argument.weight()))
+  @meter.spend(@ledger.slots.size + arguments.sum(argument => argument.weight()))
   call = Call { operation: operation.text(), arguments, line: @frame.line }
   reply = @ledger.receive(call) else fail explanations.surprise(@ledger, call)
   match reply {

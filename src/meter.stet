@@ -1,0 +1,21 @@
+// Counts a run's work, and stops the run at its limit.
+import ./values { Mistake }
+
+// Copying or comparing this many items or bytes counts as one step.
+const items_per_step = 10
+
+pub type Meter { pub readonly max_steps: Int, pub readonly steps: Int = 0 }
+
+pub fn Meter.new(max_steps: Int) -> Meter { Meter { max_steps } }
+
+pub fn Meter.is_overdrawn(self) -> Bool { @steps > @max_steps }
+
+// Counts a step that handles this many items or bytes.
+pub fn Meter.spend(edit self, items: Int) { @take_steps(1 + items / items_per_step) }
+
+fn Meter.take_steps(edit self, steps: Int) {
+  @steps += steps
+  if @is_overdrawn() {
+    fail Mistake { message: "still running after {@max_steps.with_commas()} steps (--max-steps)" }
+  }
+}

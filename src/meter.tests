@@ -1,0 +1,7 @@
+test "a meter allows exactly its limit" {
+  var meter = Meter(5)
+  meter.spend(9)
+  meter.spend(39)
+  expect meter.steps == 5 and not meter.is_overdrawn()
+  expect meter.spend(0) fails Mistake { message: "still running after 5 steps (--max-steps)" }
+}
