@@ -16,9 +16,11 @@ pub table Builtin | arity: Size {
   max             | 2
 }
 
-pub fn Builtin.apply(self, arguments: [Value]) -> Value {
+// Adds the items and bytes that it read or compared to `work`.
+pub fn Builtin.apply(self, arguments: [Value], edit work: Int) -> Value {
   require arguments.size == @arity
 
+  work += @input_weight(arguments)
   first = arguments[0]
   match self {
     :size => :number(size_of(first))
@@ -29,14 +31,22 @@ pub fn Builtin.apply(self, arguments: [Value]) -> Value {
     :slice => slice(first, arguments[1].as_number(), arguments[2].as_number())
     :split => split(first.as_text(), arguments[1].as_text())
     :join => join(first.as_list(), arguments[1].as_text())
-    :sorted => sorted(first.as_list())
-    :min => if Comparison.above.apply(first, arguments[1]) { arguments[1] } else { first }
-    :max => if Comparison.below.apply(first, arguments[1]) { arguments[1] } else { first }
+    :sorted => sorted(first.as_list(), edit work)
+    :min => if Comparison.above.apply(first, arguments[1], edit work) {
+      arguments[1]
+    } else {
+      first
+    }
+    :max => if Comparison.below.apply(first, arguments[1], edit work) {
+      arguments[1]
+    } else {
+      first
+    }
   }
 }
 
 // Returns roughly how many items and bytes the function has to read.
-pub fn Builtin.work(self, arguments: [Value]) -> Int {
+fn Builtin.input_weight(self, arguments: [Value]) -> Int {
   match (self, arguments) {
     (:size, [:list(_, _) | :record(_, _)]) | (:slice, [:list(_, _), ..]) => 0
     else => arguments.sum(argument => argument.weight())
@@ -88,8 +98,8 @@ fn join(items: [Value], separator: Str) -> Value {
   values.of_text(joined)
 }
 
-fn sorted(items: [Value]) -> Value {
+fn sorted(items: [Value], edit work: Int) -> Value {
   var ordered = copy items
-  ordered.sort_with((a, b) => Comparison.below.apply(a, b))
+  ordered.sort_with((a, b) => Comparison.below.apply(a, b, edit work))
   values.of_list(ordered)
 }

@@ -174,8 +174,10 @@ fn Machine.run_attempt(edit self, body: [Statement], caught: Str, handler: [Stat
 fn Machine.call(edit self, name: Str, arguments: [Value]) -> Value {
   if @program.functions.get(name) is some(function) { return @call_function(function, arguments) }
   builtin = Builtin.from_name(name) else panic("names are checked before a run")
-  @meter.spend(builtin.work(arguments))
-  @built(builtin.apply(arguments))
+  var work = 0
+  value = builtin.apply(arguments, edit work)
+  @meter.spend(work)
+  @built(value)
 }
 
 fn Machine.call_function(edit self, function: Function, arguments: [Value]) -> Value {
@@ -271,6 +273,8 @@ fn Machine.calculate(edit self, left: Value, operator: Arithmetic, right: Value)
 }
 
 fn Machine.compare(edit self, left: Value, comparison: Comparison, right: Value) -> Bool {
-  @meter.spend(comparison.work(left, right))
-  comparison.apply(left, right)
+  var work = 0
+  holds = comparison.apply(left, right, edit work)
+  @meter.spend(work)
+  holds
 }

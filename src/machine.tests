@@ -365,3 +365,46 @@ test "a sequence ends with its block, even if a failure left it" {
 test "a function that reaches its end returns none" {
   expect verdicts("fn f() \{}\nscenario \"s\" \{ check not f() != none }") == ["pass"]
 }
+
+// Returns how many steps `measured` takes, after `setup`. Both have `;` for each line break.
+fn steps_of(setup: Str, measured: Str) -> Int { steps_in("{setup}; {measured}") - steps_in(setup) }
+
+fn steps_in(setup: Str) -> Int {
+  program = parser.parse("service S \{ f(x) }\nscenario \"s\" \{ {setup.replace(";", "\n")} }")
+  var machine = Machine { program, meter: Meter(1_000_000) }
+  _ = machine.run_block(program.scenarios[0].setup)
+  machine.meter.steps
+}
+
+const large_values = `
+  let numbers = range(1, 1000)
+  let early = [0] + numbers
+  let late = numbers + [0]
+  let later = numbers + [1]
+  let long = join(split(slice(text(numbers), 0, 500), ""), ".") + "."
+  let keyed = {}
+  keyed[long] = 0
+  `
+
+// Returns the work of a statement in thousands of items and bytes, which each take 100 steps.
+fn thousands_in(statement: Str) -> Int { steps_of(large_values, statement) / 100 }
+
+test "a comparison counts the items and bytes that it looks at" {
+  expect thousands_in("check late != later") == 1
+  expect thousands_in("check [late, late] == [late, late]") == 2
+  expect thousands_in("check early != late") == 0
+  expect thousands_in("check late contains 0") == 1
+  expect thousands_in("check early contains 0") == 0
+  expect thousands_in("check long == long") == 1
+  expect thousands_in("check long <= long") == 1
+  expect thousands_in(`check long contains "."`) == 1
+  expect thousands_in("check keyed == keyed") == 1
+  expect thousands_in("check keyed contains long") == 1
+}
+
+test "sorting counts its comparisons" {
+  shuffled = "let x = {List.filled_by(1000, n => n * 387 % 1000)}"
+
+  // No sort can do it in fewer than log2(1000!) of them.
+  expect steps_of(shuffled, "sorted(x)") >= 8529 / 10
+}

@@ -51,41 +51,53 @@ fn Arithmetic.on_numbers(self, a: Int, b: Int) -> Int {
 
 pub fn Comparison.is_ordering(self) -> Bool { self is :below | :at_most | :above | :at_least }
 
-// Returns none if values of these kinds can't be compared in this way.
-pub fn Comparison.holds(self, left: Value, right: Value) -> Bool? {
+// Returns none if values of these kinds can't be compared in this way. Adds the items and bytes
+// that it looked at to `work`.
+pub fn Comparison.holds(self, left: Value, right: Value, edit work: Int) -> Bool? {
   match self {
-    :equal => left == right
-    :unequal => left != right
-    :below => is_below(left, right)
-    :at_most => not try is_below(right, left)
-    :above => is_below(right, left)
-    :at_least => not try is_below(left, right)
-    :contains => match (left, right) {
-      (:list(items, _), _) => items.value.has(right)
-      (:text(whole), :text(part)) => whole.value.contains(part.value)
-      (:record(fields, _), :text(name)) => fields.value.has(name.value)
-      else => none
-    }
+    :equal => left.equals(right, edit work)
+    :unequal => not left.equals(right, edit work)
+    :below => is_below(left, right, edit work)
+    :at_most => not try is_below(right, left, edit work)
+    :above => is_below(right, left, edit work)
+    :at_least => not try is_below(left, right, edit work)
+    :contains => contains(left, right, edit work)
   }
 }
 
-pub fn Comparison.apply(self, left: Value, right: Value) -> Bool {
-  @holds(left, right) else fail misused(@symbol, left, right)
+pub fn Comparison.apply(self, left: Value, right: Value, edit work: Int) -> Bool {
+  @holds(left, right, edit work) else fail misused(@symbol, left, right)
 }
 
-// Returns roughly how many items and bytes the comparison may have to look at.
-pub fn Comparison.work(self, left: Value, right: Value) -> Int {
-  match (self, left) {
-    (:contains, :record(_, _)) => right.weight()
-    (:contains, _) => left.weight()
-    else => min(left.weight(), right.weight())
-  }
-}
-
-fn is_below(left: Value, right: Value) -> Bool? {
+fn is_below(left: Value, right: Value, edit work: Int) -> Bool? {
+  work += 1
   match (left, right) {
     (:number(a), :number(b)) => a < b
-    (:text(a), :text(b)) => a.value < b.value
+    (:text(a), :text(b)) => {
+      work += min(a.value.size, b.value.size)
+      a.value < b.value
+    }
+    else => none
+  }
+}
+
+fn contains(whole: Value, wanted: Value, edit work: Int) -> Bool? {
+  match (whole, wanted) {
+    (:list(items, _), _) => {
+      for item in items.value {
+        if item.equals(wanted, edit work) { return true }
+      }
+
+      false
+    }
+    (:text(text), :text(piece)) => {
+      work += whole.weight()
+      text.value.contains(piece.value)
+    }
+    (:record(fields, _), :text(name)) => {
+      work += wanted.weight()
+      fields.value.has(name.value)
+    }
     else => none
   }
 }

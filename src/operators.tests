@@ -12,7 +12,8 @@ test on_numbers {
 }
 
 test "numbers compare as they do in Stet" (a: Int, b: Int) {
-  answers = Comparison.all.map(comparison => comparison.holds(:number(a), :number(b)))
+  var work = 0
+  answers = Comparison.all.map(comparison => comparison.holds(:number(a), :number(b), edit work))
   expect answers == [some(a == b), a != b, a < b, a <= b, a > b, a >= b, none]
 }
 

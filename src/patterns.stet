@@ -14,7 +14,10 @@ pub type Pattern<T> =
 pub fn fits(pattern: Pattern<Value>, value: Value) -> Bool {
   match (pattern, value) {
     (:anything, _) => true
-    (:compare(comparison, operand), _) => comparison.holds(value, operand) == true
+    (:compare(comparison, operand), _) => {
+      var work = 0
+      comparison.holds(value, operand, edit work) == true
+    }
     (:list(wanted, is_open), :list(items, _)) => {
       size = items.value.size
       (size == wanted.size or (is_open and size > wanted.size))

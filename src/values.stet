@@ -98,6 +98,52 @@ pub fn Value.width(self) -> Int {
   }
 }
 
+// Like `==`, but adds the items and bytes that it looked at to `work`.
+pub fn Value.equals(self, other: Value, edit work: Int) -> Bool {
+  work += 1
+  match (self, other) {
+    (:text(mine), :text(theirs)) => {
+      if mine.value.size != theirs.value.size { return false }
+      is_equal = mine.value == theirs.value
+      work += if is_equal { mine.value.size } else { mine.value.common_prefix(theirs.value).size }
+      is_equal
+    }
+    (:list(mine, bulk), :list(theirs, their_bulk)) => {
+      bulk == their_bulk and are_equal_items(mine.value, theirs.value, edit work)
+    }
+    (:record(mine, bulk), :record(theirs, their_bulk)) => {
+      bulk == their_bulk and are_equal_fields(mine.value, theirs.value, edit work)
+    }
+    else => self == other
+  }
+}
+
+fn are_equal_items(mine: [Value], theirs: [Value], edit work: Int) -> Bool {
+  if mine.size != theirs.size { return false }
+  for index, item in mine {
+    // Long lists are mostly of numbers, which are twice as quick to compare here.
+    if (item, theirs[index]) is (:number(a), :number(b)) {
+      work += 1
+      if a != b { return false }
+    } else if not item.equals(theirs[index], edit work) {
+      return false
+    }
+  }
+
+  true
+}
+
+fn are_equal_fields(mine: Map<Text, Value>, theirs: Map<Text, Value>, edit work: Int) -> Bool {
+  if mine.size != theirs.size { return false }
+  for name, field in mine {
+    work += name.size
+    other = theirs.get(name) else return false
+    if not field.equals(other, edit work) { return false }
+  }
+
+  true
+}
+
 // Returns the value as it would be written in a scenario.
 pub fn Value.source(self) -> Text {
   var out = ""

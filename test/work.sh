@@ -1,0 +1,44 @@
+#!/bin/sh
+# Checks that the step limit bounds a run's work. Each scenario does as much as it can in each step.
+# They take up to a few seconds, but would take minutes or hours if that work weren't counted.
+set -eu
+
+# Usage: expect_failure TITLE TEXT-THAT-THE-REPORT-HAS < SETUP
+expect_failure() {
+  {
+    printf 'service S { f(x)\n g(x) }\nscenario "%s" {\n' "$1"
+    cat
+    printf '}\nscenario "after" { check true }\n'
+  } > work.scn
+  timeout 30 "$PROGRAM" --quiet work.scn > out 2>&1 || true
+  if [ "$(tail -n 1 out)" != '1 passed, 1 failed' ] || ! grep -qF -- "$2" out; then
+    echo "$1: expected '$2' within 30 seconds, but got: $(head -c 2000 out)"
+    exit 1
+  fi
+}
+
+expect_stop() { expect_failure "$1" 'still running after 10,000,000 steps'; }
+
+# `long` is a text of 2 MB, and `wide` is a record that's large enough to hash the names it's given.
+large_values='
+  let long = "k"
+  for i in range(0, 21) { long += long }
+  let wide = {}
+  for i in range(0, 30) { wide[text(i)] = 1 }
+'
+
+expect_stop 'a record with a long name in it' <<END
+  $large_values
+  let keyed = {}
+  keyed[long] = 1
+  keyed += wide
+  wide.x = 1
+  while true { check keyed != wide }
+END
+
+expect_stop 'sorting' <<END
+  let numbers = []
+  for i in range(0, 2000) { numbers += [i * 7919 % 2003] }
+  for i in range(0, 8) { numbers += numbers }
+  while true { sorted(numbers) }
+END
