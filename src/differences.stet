@@ -52,7 +52,8 @@ fn field_path(path: Str, name: Str) -> Text {
 fn exactly(value: Value) -> Pattern<Value> { :compare(:equal, value) }
 
 fn Findings.against_pattern(edit self, path: Str, pattern: Pattern<Value>, value: Value) {
-  if patterns.fits(pattern, value) { return }
+  var work = 0
+  if patterns.fits(pattern, value, edit work) { return }
   match (pattern, value) {
     (:compare(:equal, :text(wanted)), :text(got)) =>
       @note(path, text_difference(wanted.value, got.value))

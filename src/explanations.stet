@@ -10,7 +10,7 @@ const max_listed = 10
 // The ledger has to be as it was when it refused the call.
 pub fn surprise(ledger: Ledger, call: Call) -> Problem {
   summary = "surprising call: {describe_call(call)}"
-  index = ledger.find_ban(call)
+  index = ledger.slots.find_where(slot => slot.expectation.is_ban() and slot.expectation.fits(call))
     else find_closest(ledger, call)
     else return Problem { summary, details: ["no call had been expected or allowed"] }
 
@@ -24,7 +24,7 @@ fn find_closest(ledger: Ledger, call: Call) -> Size? {
     expectation = slot.expectation
     (
       operation_distance(expectation.operation, call.operation),
-      expectation.count.most == 0,
+      expectation.is_ban(),
       argument_distance(expectation, call),
       not slot.is_owed(),
       slot.is_full(),
@@ -66,7 +66,7 @@ fn objections(ledger: Ledger, index: Size, call: Call) -> List<Text> {
   expectation = slot.expectation
   if expectation.operation != call.operation { return ["nothing was expected of {call.operation}"] }
   if not expectation.fits(call) { return argument_differences(expectation, call) }
-  if expectation.count.most == 0 { return ["it forbids this call"] }
+  if expectation.is_ban() { return ["it forbids this call"] }
   if slot.is_full() {
     last = ledger.log.last_where(entry => entry.slot == index) else panic("it has taken a call")
     latest = "{describe_call(last.call)} on line {last.call.line}"

@@ -408,3 +408,24 @@ test "sorting counts its comparisons" {
   // No sort can do it in fewer than log2(1000!) of them.
   expect steps_of(shuffled, "sorted(x)") >= 8529 / 10
 }
+
+// Returns the work of calling S.f, if nine expectations are tried before the one that takes it.
+fn thousands_in_call(expectation: Str, argument: Str) -> Int {
+  setup = "{large_values}; for n in range(0, 9) \{ {expectation} }; allow S.f(any)"
+  steps_of(setup, "S.f({argument})") / 100
+}
+
+// The argument itself counts for one thousand.
+test thousands_in_call {
+  "allow S.f(later)", "late"               => 10
+  "expect S.f(later) never", "late"        => 10
+  "allow S.f([later, ..])", "[late]"       => 10
+  `allow S.f({a: later, ..})`, `{a: late}` => 10
+  "allow S.f(contains -1)", "late"         => 10
+  "allow S.f(early)", "late"               => 1
+  "allow S.f(late)", "late"                => 2
+}
+
+test "a call counts the expectations that it passes over" {
+  expect steps_of("for n in range(0, 1000) \{ allow S.f(any) }", "S.f(1)") / 100 == 1
+}

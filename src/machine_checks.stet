@@ -27,8 +27,10 @@ fn Machine.demand_true(edit self, condition: Expression) {
 }
 
 fn Machine.demand_fit(edit self, value: Value, pattern: Pattern<Value>, summary: Str) {
-  @meter.spend(value.weight())
-  if patterns.fits(pattern, value) { return }
+  var work = 0
+  does_fit = patterns.fits(pattern, value, edit work)
+  @meter.spend(work)
+  if does_fit { return }
   fail Problem { summary, details: differences.explain(pattern, value) }
 }
 

@@ -98,9 +98,9 @@ fn Machine.call_service(
   operation: syntax.Operation,
   take arguments: List<Value>,
 ) -> Value {
-  @meter.spend(@ledger.slots.size + arguments.sum(argument => argument.weight()))
+  @meter.spend(arguments.sum(argument => argument.weight()))
   call = Call { operation: operation.text(), arguments, line: @frame.line }
-  reply = @ledger.receive(call) else fail explanations.surprise(@ledger, call)
+  reply = @ledger.receive(call, edit @meter) else fail explanations.surprise(@ledger, call)
   match reply {
     :give(value) => value
     :raise(value) => fail Raised { value }

@@ -4,7 +4,12 @@ import ./values { Mistake }
 // Copying or comparing this many items or bytes counts as one step.
 const items_per_step = 10
 
-pub type Meter { pub readonly max_steps: Int, pub readonly steps: Int = 0 }
+pub type Meter {
+  pub readonly max_steps: Int,
+  pub readonly steps: Int = 0,
+  // Items that have been counted, but don't yet make a whole step.
+  loose_items: Int = 0,
+}
 
 pub fn Meter.new(max_steps: Int) -> Meter { Meter { max_steps } }
 
@@ -12,6 +17,15 @@ pub fn Meter.is_overdrawn(self) -> Bool { @steps > @max_steps }
 
 // Counts a step that handles this many items or bytes.
 pub fn Meter.spend(edit self, items: Int) { @take_steps(1 + items / items_per_step) }
+
+// Counts items or bytes that are handled in the course of a step.
+pub fn Meter.count(edit self, items: Int) {
+  @loose_items += items
+  if @loose_items < items_per_step { return }
+  steps = @loose_items / items_per_step
+  @loose_items %= items_per_step
+  @take_steps(steps)
+}
 
 fn Meter.take_steps(edit self, steps: Int) {
   @steps += steps

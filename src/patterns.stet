@@ -10,33 +10,42 @@ pub type Pattern<T> =
   | list(List<Pattern<T>>, is_open: Bool)
   | record(List<(Text, Pattern<T>)>, is_open: Bool)
 
-// A value of the wrong kind, such as a text for `< 5`, just doesn't fit.
-pub fn fits(pattern: Pattern<Value>, value: Value) -> Bool {
+// A value of the wrong kind, such as a text for `< 5`, just doesn't fit. Adds the items and bytes
+// that it looked at to `work`.
+pub fn fits(pattern: Pattern<Value>, value: Value, edit work: Int) -> Bool {
+  if pattern is :compare(comparison, operand) {
+    return comparison.holds(value, operand, edit work) == true
+  }
+
+  work += 1
   match (pattern, value) {
     (:anything, _) => true
-    (:compare(comparison, operand), _) => {
-      var work = 0
-      comparison.holds(value, operand, edit work) == true
-    }
     (:list(wanted, is_open), :list(items, _)) => {
       size = items.value.size
       (size == wanted.size or (is_open and size > wanted.size))
-        and fit_in_turn(wanted, items.value[..wanted.size])
+        and fit_in_turn(wanted, items.value[..wanted.size], edit work)
     }
     (:record(wanted, is_open), :record(fields, _)) => {
-      (is_open or fields.value.size == wanted.size)
-        and wanted.all(
-          ((name, inner)) => fields.value.get(name) is some(field) and fits(inner, field)
-        )
+      (is_open or fields.value.size == wanted.size) and fit_by_name(wanted, fields.value, edit work)
     }
     else => false
   }
 }
 
-pub fn fit_in_turn(patterns: [Pattern<Value>], items: [Value]) -> Bool {
+pub fn fit_in_turn(patterns: [Pattern<Value>], items: [Value], edit work: Int) -> Bool {
   if patterns.size != items.size { return false }
   for index, pattern in patterns {
-    if not fits(pattern, items[index]) { return false }
+    if not fits(pattern, items[index], edit work) { return false }
+  }
+
+  true
+}
+
+fn fit_by_name(wanted: [(Text, Pattern<Value>)], fields: Map<Text, Value>, edit work: Int) -> Bool {
+  for (name, pattern) in wanted {
+    work += name.size
+    field = fields.get(name) else return false
+    if not fits(pattern, field, edit work) { return false }
   }
 
   true

@@ -4,10 +4,7 @@ part of stand_ins
 
 pub spec fn calls_to(log: [Entry], index: Int) -> Int { log.count(entry => entry.slot == index) }
 
-pub spec fn describes(expectation: Expectation, call: Call) -> Bool {
-  expectation.operation == call.operation
-    and patterns.fit_in_turn(expectation.arguments, call.arguments)
-}
+pub spec fn describes(expectation: Expectation, call: Call) -> Bool { expectation.fits(call) }
 
 pub spec fn is_met(slot: Slot) -> Bool { slot.taken >= slot.expectation.count.least }
 

@@ -2,6 +2,7 @@
 // Only this module can change it, and the rules about calls are claimed here.
 part stand_in_rules
 
+import ./meter { Meter }
 import ./patterns { Pattern }
 import ./values { Value }
 
@@ -68,8 +69,20 @@ pub type Ledger {
 pub fn Ledger.new() -> Ledger { Ledger {} }
 
 pub fn Expectation.fits(self, call: Call) -> Bool {
-  @operation == call.operation and patterns.fit_in_turn(@arguments, call.arguments)
+  var work = 0
+  @operation == call.operation and patterns.fit_in_turn(@arguments, call.arguments, edit work)
 }
+
+// Like `fits`, but pays for the comparison.
+fn Expectation.try_on(self, call: Call, edit meter: Meter) -> Bool {
+  var work = 0
+  does_fit =
+    @operation == call.operation and patterns.fit_in_turn(@arguments, call.arguments, edit work)
+  meter.count(work)
+  does_fit
+}
+
+pub fn Expectation.is_ban(self) -> Bool { @count.most == 0 }
 
 pub fn Slot.is_owed(self) -> Bool { @taken < @expectation.count.least }
 
@@ -82,19 +95,23 @@ pub fn Ledger.declare(edit self, take expectation: Expectation) {
   @slots.push(Slot { expectation, taken: 0, since: @log.size })
 }
 
-// Returns the reply, or none if the call is a surprise.
-pub fn Ledger.receive(edit self, take call: Call) -> Reply? {
-  claim (result is none) == is_surprising(old @slots, old call)
+// Returns the reply, or none if the call is a surprise. One call may be compared with any number of
+// large patterns, so the search is paid for as it goes.
+pub fn Ledger.receive(edit self, take call: Call, edit meter: Meter) -> Reply? {
+  // It only gives up when the run is out of steps, and the call then counts for nothing.
+  claim if fails { meter.is_overdrawn() and identical(self, old self) }
+
+  claim if succeeds { (result is none) == is_surprising(old @slots, old call) }
 
   // A surprise satisfies nothing, and is never forgotten.
-  claim if result is none {
+  claim if succeeds and result is none {
     @surprise is not none and @slots == old @slots and @log == old @log
   }
 
   claim if old @surprise is not none { @surprise == old @surprise }
 
   // Any other call is logged once, for the first expectation in the stated order.
-  claim if result is not none {
+  claim if succeeds and result is not none {
     @surprise == old @surprise
       and @log.last() is some(entry)
       and @log == old @log + [entry]
@@ -108,7 +125,7 @@ pub fn Ledger.receive(edit self, take call: Call) -> Reply? {
     @slots[index].expectation == (old @slots)[index].expectation
   }
 
-  index = @choose(call) else {
+  index = @choose(call, edit meter) else {
     if @surprise is none { @surprise = call }
     return none
   }
@@ -124,9 +141,12 @@ fn Slot.next_reply(self) -> Reply {
   @expectation.replies.get(@taken) else @expectation.replies.last() else :give(:nothing)
 }
 
-// Returns the first slot that forbids the call.
-pub fn Ledger.find_ban(self, call: Call) -> Size? {
-  @slots.find_where(slot => slot.expectation.count.most == 0 and slot.expectation.fits(call))
+fn Ledger.forbids(self, call: Call, edit meter: Meter) -> Bool {
+  for slot in @slots {
+    if slot.expectation.is_ban() and slot.expectation.try_on(call, edit meter) { return true }
+  }
+
+  false
 }
 
 // Returns the first slot that has to be met before this one can take a call.
@@ -160,13 +180,15 @@ fn Slot.is_ordered_with(self, other: Slot) -> Bool {
     and mine.group != theirs.group
 }
 
-fn Ledger.choose(self, call: Call) -> Size? {
-  claim (result is none) == is_surprising(@slots, call)
-  claim if result is some(index) { is_first_choice(@slots, index, call) }
+fn Ledger.choose(self, call: Call, edit meter: Meter) -> Size? {
+  claim if fails { meter.is_overdrawn() }
+  claim if succeeds { (result is none) == is_surprising(@slots, call) }
+  claim if succeeds and result is some(index) { is_first_choice(@slots, index, call) }
 
-  if @find_ban(call) is not none { return none }
+  meter.count(@slots.size)
+  if @forbids(call, edit meter) { return none }
   frontiers = @frontiers()
-  var best: Size? = none
+  var best: Size? = none, has_searched = false
   for index, slot in @slots {
     invariant if best is some(chosen) { chosen < index and can_take(@slots, chosen, call) }
     invariant every other in 0..index {
@@ -176,8 +198,15 @@ fn Ledger.choose(self, call: Call) -> Size? {
     }
 
     if best is some(chosen) and not slot.outranks(@slots[chosen]) { continue }
-    if slot.is_full() or not slot.expectation.fits(call) { continue }
+    if slot.is_full() or not slot.expectation.try_on(call, edit meter) { continue }
     if @is_outside_frontier(index, frontiers) { continue }
+
+    // One search of a sequence is paid for above, but there may be one for each nested scenario.
+    if slot.expectation.turn is not none {
+      if has_searched { meter.count(@slots.size) }
+      has_searched = true
+    }
+
     if @find_awaited(index) is none and @find_overtaker(index) is none { best = index }
   }
 

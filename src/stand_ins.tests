@@ -1,3 +1,5 @@
+import ./values { Mistake }
+
 // An expectation of S.f(argument), where none stands for `any`. It replies with its line.
 fn expecting(line: Int, argument: Int?, least: Size, most: Size?, depth: Size = 0) -> Expectation {
   pattern: Pattern<Value> = if argument is some(number) {
@@ -25,11 +27,9 @@ fn ledger_of(expectations: [Expectation]) -> Ledger {
 
 // Returns the reply to S.f(argument), or none for a surprise.
 fn Ledger.try_call(edit self, argument: Int) -> Int? {
-  :give(:number(number)) = try @receive(Call {
-    operation: "S.f",
-    arguments: [:number(argument)],
-    line: 0,
-  }) else {
+  var meter = Meter(100)
+  call = Call { operation: "S.f", arguments: [:number(argument)], line: 0 }
+  :give(:number(number)) = try @receive(call, edit meter) else {
     panic("these tests only reply with numbers")
   }
 
@@ -75,4 +75,15 @@ test "a ledger is satisfied once nothing is owed, and never after a surprise" {
   expect ledger.try_call(7) == 1 and ledger.is_satisfied()
   expect ledger.try_call(8) is none and not ledger.is_satisfied()
   expect ledger.try_call(7) == 1 and not ledger.is_satisfied()
+}
+
+test "a call is given up partway through its search, once the steps have run out" {
+  long = Value.text(Frozen.of("x".repeat(999)))
+  unlike = Expectation { ..expecting(1, none, 0, none), arguments: [:compare(:unequal, long)] }
+  var ledger = ledger_of(List.filled(50, unlike)), meter = Meter(1000)
+  expect ledger.receive(
+    Call { operation: "S.f", arguments: [long], line: 0 },
+    edit meter,
+  ) fails Mistake { .. }
+  expect meter.steps == 1005 and ledger.log.is_empty() and ledger.surprise is none
 }

@@ -42,3 +42,31 @@ expect_stop 'sorting' <<END
   for i in range(0, 8) { numbers += numbers }
   while true { sorted(numbers) }
 END
+
+expect_stop 'many large patterns' <<END
+  let wanted = range(0, 100000) + [1]
+  let sent = range(0, 100000) + [2]
+  for i in range(0, 2000) { allow S.f(wanted) }
+  allow S.f(any)
+  while true { S.f(sent) }
+END
+
+expect_stop 'one call that would compare a trillion items' <<END
+  let wanted = range(0, 3000000) + [1]
+  for i in range(0, 400000) { expect S.f(wanted) never }
+  S.f(range(0, 3000000) + [2])
+END
+
+expect_stop 'a pattern that looks for a long name' <<END
+  $large_values
+  allow S.f(contains long)
+  allow S.f(any)
+  while true { S.f(wide) }
+END
+
+expect_stop 'a sequence in each nested scenario' <<END
+  for i in range(0, 20000) { allow S.g(1) }
+  $(for _ in $(seq 90); do printf 'scenario "inner" {\n in order { allow S.f(any) }\n'; done)
+  while true { S.f(1) }
+  $(for _ in $(seq 90); do echo '}'; done)
+END
