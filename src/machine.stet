@@ -172,6 +172,7 @@ fn Machine.run_attempt(edit self, body: [Statement], caught: Str, handler: [Stat
 }
 
 fn Machine.call(edit self, name: Str, arguments: [Value]) -> Value {
+  @meter.count_name(name)
   if @program.functions.get(name) is some(function) { return @call_function(function, arguments) }
   builtin = Builtin.from_name(name) else panic("names are checked before a run")
   var work = 0
@@ -182,7 +183,11 @@ fn Machine.call(edit self, name: Str, arguments: [Value]) -> Value {
 
 fn Machine.call_function(edit self, function: Function, arguments: [Value]) -> Value {
   var frame = Frame { function: function.name.text, line: function.name.at.line }
-  for index, parameter in function.parameters { frame.variables[parameter.text] = arguments[index] }
+  for index, parameter in function.parameters {
+    @meter.count_name(parameter.text)
+    frame.variables[parameter.text] = arguments[index]
+  }
+
   depth = @callers.size
   caller = replace(edit @frame, frame)
   @callers.push(caller)
@@ -196,11 +201,15 @@ fn Machine.return_to(edit self, depth: Size) {
   while @callers.size > depth and @callers.pop() is some(caller) { @frame = caller }
 }
 
-fn Machine.variable(self, name: Str) -> Value {
+fn Machine.variable(edit self, name: Str) -> Value {
+  @meter.count_name(name)
   @frame.variables.get(name) else panic("names are checked before a run")
 }
 
-fn Machine.set(edit self, name: Str, take value: Value) { @frame.variables[name] = value }
+fn Machine.set(edit self, name: Str, take value: Value) {
+  @meter.count_name(name)
+  @frame.variables[name] = value
+}
 
 fn Machine.assign(edit self, assignment: Assignment) {
   keys = @evaluate_all(assignment.keys)

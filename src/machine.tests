@@ -369,8 +369,8 @@ test "a function that reaches its end returns none" {
 // Returns how many steps `measured` takes, after `setup`. Both have `;` for each line break.
 fn steps_of(setup: Str, measured: Str) -> Int { steps_in("{setup}; {measured}") - steps_in(setup) }
 
-fn steps_in(setup: Str) -> Int {
-  program = parser.parse("service S \{ f(x) }\nscenario \"s\" \{ {setup.replace(";", "\n")} }")
+fn steps_in(setup: Str, declarations: Str = "service S \{ f(x) }") -> Int {
+  program = parser.parse("{declarations}\nscenario \"s\" \{ {setup.replace(";", "\n")} }")
   var machine = Machine { program, meter: Meter(1_000_000) }
   _ = machine.run_block(program.scenarios[0].setup)
   machine.meter.steps
@@ -428,4 +428,18 @@ test thousands_in_call {
 
 test "a call counts the expectations that it passes over" {
   expect steps_of("for n in range(0, 1000) \{ allow S.f(any) }", "S.f(1)") / 100 == 1
+}
+
+test "a very long name counts each time that it's handled" {
+  (declarations, setup, times) = each(
+    ("", "let NAME = 1; check NAME == 1", 2),
+    ("", `in order "NAME" {}`, 1),
+    ("", `check {NAME: 1} matches {NAME: any}`, 3),
+    ("fn NAME() = 1", "NAME()", 1),
+    ("fn f(NAME) = 1", "f(1)", 1),
+    ("service S \{ f(NAME) }", "allow S.f(any)", 1),
+    ("service S \{ NAME() }", "allow S.NAME(); S.NAME()", 3),
+  )
+  name = "n".repeat(1000)
+  expect steps_in(setup.replace("NAME", name), declarations.replace("NAME", name)) / 100 == times
 }

@@ -60,6 +60,7 @@ fn Machine.resolve(edit self, pattern: Pattern<Expression>) -> Pattern<Value> {
     }
     :list(items, is_open) => :list(items.map(item => @resolve(item)), is_open)
     :record(fields, is_open) => {
+      for (name, _) in fields { @meter.count_name(name) }
       :record(fields.map(((name, field)) => (name, @resolve(field))), is_open)
     }
   }

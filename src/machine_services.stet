@@ -17,6 +17,8 @@ fn Machine.declare_expectation(edit self, written: syntax.Expectation) {
     line: @frame.line,
   }
 
+  @meter.count_name(expectation.operation)
+  for parameter in expectation.parameters { @meter.count_name(parameter) }
   @ledger.declare(expectation)
 }
 
@@ -62,6 +64,7 @@ fn Machine.reply(edit self, written: syntax.Reply) -> stand_ins.Reply {
 
 // Blocks with the same name add to one sequence.
 fn Machine.run_in_order(edit self, name: Text?, body: [Statement]) -> Flow {
+  @meter.count_name(name else "")
   fresh = @new_id()
   sequence = if name is some(text) { @sequence_ids.get_or_insert(text, fresh) } else { fresh }
   @run_ordered(:in_order(sequence), body)
@@ -100,6 +103,7 @@ fn Machine.call_service(
 ) -> Value {
   @meter.spend(arguments.sum(argument => argument.weight()))
   call = Call { operation: operation.text(), arguments, line: @frame.line }
+  @meter.count_name(call.operation)
   reply = @ledger.receive(call, edit @meter) else fail explanations.surprise(@ledger, call)
   match reply {
     :give(value) => value

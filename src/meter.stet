@@ -4,6 +4,9 @@ import ./values { Mistake }
 // Copying or comparing this many items or bytes counts as one step.
 const items_per_step = 10
 
+// Handling a name up to this size is part of the step that uses it.
+const free_name_bytes = 100
+
 pub type Meter {
   pub readonly max_steps: Int,
   pub readonly steps: Int = 0,
@@ -25,6 +28,11 @@ pub fn Meter.count(edit self, items: Int) {
   steps = @loose_items / items_per_step
   @loose_items %= items_per_step
   @take_steps(steps)
+}
+
+// Counts the work of looking up, comparing or copying a name from the source.
+pub fn Meter.count_name(edit self, name: Str) {
+  if name.size > free_name_bytes { @count(name.size) }
 }
 
 fn Meter.take_steps(edit self, steps: Int) {

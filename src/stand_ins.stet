@@ -75,6 +75,7 @@ pub fn Expectation.fits(self, call: Call) -> Bool {
 
 // Like `fits`, but pays for the comparison.
 fn Expectation.try_on(self, call: Call, edit meter: Meter) -> Bool {
+  meter.count_name(@operation)
   var work = 0
   does_fit =
     @operation == call.operation and patterns.fit_in_turn(@arguments, call.arguments, edit work)

@@ -70,3 +70,9 @@ expect_stop 'a sequence in each nested scenario' <<END
   while true { S.f(1) }
   $(for _ in $(seq 90); do echo '}'; done)
 END
+
+name=$(head -c 500000 /dev/zero | tr '\0' n)
+expect_stop 'a variable with a long name' <<END
+  let $name = 1
+  while true { $name += 1 }
+END
