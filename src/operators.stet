@@ -1,4 +1,5 @@
 // What the operators do to values. Each fails with a Mistake if it's given the wrong kinds.
+import ./patterns
 import ./values { Mistake, Value }
 
 pub table Arithmetic | symbol: Str {
@@ -54,6 +55,8 @@ pub fn Comparison.is_ordering(self) -> Bool { self is :below | :at_most | :above
 // Returns none if values of these kinds can't be compared in this way. Adds the items and bytes
 // that it looked at to `work`.
 pub fn Comparison.holds(self, left: Value, right: Value, edit work: Int) -> Bool? {
+  claim (result == true) == patterns.is_true_of(left, self, right)
+
   match self {
     :equal => left.equals(right, edit work)
     :unequal => not left.equals(right, edit work)

@@ -1,4 +1,6 @@
 // Patterns, which say what a value should look like.
+part pattern_rules
+
 import ./operators { Comparison }
 import ./values { Value }
 
@@ -13,6 +15,8 @@ pub type Pattern<T> =
 // A value of the wrong kind, such as a text for `< 5`, just doesn't fit. Adds the items and bytes
 // that it looked at to `work`.
 pub fn fits(pattern: Pattern<Value>, value: Value, edit work: Int) -> Bool {
+  claim result == is_fit(pattern, value)
+
   if pattern is :compare(comparison, operand) {
     return comparison.holds(value, operand, edit work) == true
   }
@@ -33,6 +37,8 @@ pub fn fits(pattern: Pattern<Value>, value: Value, edit work: Int) -> Bool {
 }
 
 pub fn fit_in_turn(patterns: [Pattern<Value>], items: [Value], edit work: Int) -> Bool {
+  claim result == are_fits(patterns, items)
+
   if patterns.size != items.size { return false }
   for index, pattern in patterns {
     if not fits(pattern, items[index], edit work) { return false }
@@ -42,6 +48,10 @@ pub fn fit_in_turn(patterns: [Pattern<Value>], items: [Value], edit work: Int) -
 }
 
 fn fit_by_name(wanted: [(Text, Pattern<Value>)], fields: Map<Text, Value>, edit work: Int) -> Bool {
+  claim result == every index in 0..wanted.size {
+    fields.get(wanted[index].0) is some(field) and is_fit(wanted[index].1, field)
+  }
+
   for (name, pattern) in wanted {
     work += name.size
     field = fields.get(name) else return false

@@ -4,7 +4,10 @@ part of stand_ins
 
 pub spec fn calls_to(log: [Entry], index: Int) -> Int { log.count(entry => entry.slot == index) }
 
-pub spec fn describes(expectation: Expectation, call: Call) -> Bool { expectation.fits(call) }
+pub spec fn describes(expectation: Expectation, call: Call) -> Bool {
+  expectation.operation == call.operation
+    and patterns.are_fits(expectation.arguments, call.arguments)
+}
 
 pub spec fn is_met(slot: Slot) -> Bool { slot.taken >= slot.expectation.count.least }
 

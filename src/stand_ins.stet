@@ -69,12 +69,16 @@ pub type Ledger {
 pub fn Ledger.new() -> Ledger { Ledger {} }
 
 pub fn Expectation.fits(self, call: Call) -> Bool {
+  claim result == describes(self, call)
+
   var work = 0
   @operation == call.operation and patterns.fit_in_turn(@arguments, call.arguments, edit work)
 }
 
 // Like `fits`, but pays for the comparison.
 fn Expectation.try_on(self, call: Call, edit meter: Meter) -> Bool {
+  claim if succeeds { result == describes(self, call) } else { meter.is_overdrawn() }
+
   meter.count_name(@operation)
   var work = 0
   does_fit =
@@ -143,6 +147,8 @@ fn Slot.next_reply(self) -> Reply {
 }
 
 fn Ledger.forbids(self, call: Call, edit meter: Meter) -> Bool {
+  claim if succeeds { result == is_forbidden(@slots, call) } else { meter.is_overdrawn() }
+
   for slot in @slots {
     if slot.expectation.is_ban() and slot.expectation.try_on(call, edit meter) { return true }
   }

@@ -98,8 +98,27 @@ pub fn Value.width(self) -> Int {
   }
 }
 
+// What the language means by `==`, for the claims.
+pub spec fn are_equal(left: Value, right: Value) -> Bool {
+  match (left, right) {
+    (:nothing, :nothing) => true
+    (:bool(a), :bool(b)) => a == b
+    (:number(a), :number(b)) => a == b
+    (:text(a), :text(b)) => a.value == b.value
+    (:list(a, _), :list(b, _)) => a.value.size == b.value.size
+      and every index in 0..a.value.size { are_equal(a.value[index], b.value[index]) }
+    (:record(a, _), :record(b, _)) => a.value.size == b.value.size
+      and every name, field in a.value {
+        b.value.get(name) is some(other) and are_equal(field, other)
+      }
+    else => false
+  }
+}
+
 // Like `==`, but adds the items and bytes that it looked at to `work`.
 pub fn Value.equals(self, other: Value, edit work: Int) -> Bool {
+  claim result == are_equal(self, other)
+
   work += 1
   match (self, other) {
     (:text(mine), :text(theirs)) => {
@@ -108,17 +127,17 @@ pub fn Value.equals(self, other: Value, edit work: Int) -> Bool {
       work += if is_equal { mine.value.size } else { mine.value.common_prefix(theirs.value).size }
       is_equal
     }
-    (:list(mine, bulk), :list(theirs, their_bulk)) => {
-      bulk == their_bulk and are_equal_items(mine.value, theirs.value, edit work)
-    }
-    (:record(mine, bulk), :record(theirs, their_bulk)) => {
-      bulk == their_bulk and are_equal_fields(mine.value, theirs.value, edit work)
-    }
+    (:list(mine, _), :list(theirs, _)) => are_equal_items(mine.value, theirs.value, edit work)
+    (:record(mine, _), :record(theirs, _)) => are_equal_fields(mine.value, theirs.value, edit work)
     else => self == other
   }
 }
 
 fn are_equal_items(mine: [Value], theirs: [Value], edit work: Int) -> Bool {
+  claim result
+    == (mine.size == theirs.size
+      and every index in 0..mine.size { are_equal(mine[index], theirs[index]) })
+
   if mine.size != theirs.size { return false }
   for index, item in mine {
     // Long lists are mostly of numbers, which are twice as quick to compare here.
@@ -134,6 +153,10 @@ fn are_equal_items(mine: [Value], theirs: [Value], edit work: Int) -> Bool {
 }
 
 fn are_equal_fields(mine: Map<Text, Value>, theirs: Map<Text, Value>, edit work: Int) -> Bool {
+  claim result
+    == (mine.size == theirs.size
+      and every name, field in mine { theirs.get(name) is some(other) and are_equal(field, other) })
+
   if mine.size != theirs.size { return false }
   for name, field in mine {
     work += name.size
