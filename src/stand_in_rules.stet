@@ -62,3 +62,9 @@ pub spec fn is_first_choice(slots: [Slot], index: Int, call: Call) -> Bool {
 pub spec fn is_surprising(slots: [Slot], call: Call) -> Bool {
   is_forbidden(slots, call) or every index in 0..slots.size { not can_take(slots, index, call) }
 }
+
+// Replies are given in turn, the last one repeats, and with no reply a call returns `none`.
+pub spec fn is_reply(reply: Reply, replies: [Reply], earlier_calls: Int) -> Bool {
+  if replies.size == 0 { return reply is :give(:nothing) }
+  earlier_calls >= 0 and identical(reply, replies[min(earlier_calls, replies.size - 1)])
+}

@@ -124,6 +124,12 @@ pub fn Ledger.receive(edit self, take call: Call, edit meter: Meter) -> Reply? {
       and is_first_choice(old @slots, entry.slot, old call)
   }
 
+  // The reply is that expectation's, and goes by how many calls the log had for it before.
+  claim if succeeds and result is some(reply) {
+    @log.last() is some(entry)
+      and is_reply(reply, @slots[entry.slot].expectation.replies, calls_to(old @log, entry.slot))
+  }
+
   // No expectation is dropped or altered.
   claim @slots.size == (old @slots).size
   claim every index in 0..@slots.size {
