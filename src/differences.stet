@@ -9,6 +9,10 @@ const max_listed = 10
 // difference.
 const context_bytes = 40
 
+// Lining up two lists reads all that's in them, and the lists inside are then lined up again. This
+// much is enough for any one pair. Once it's used up, lists are compared by position.
+const max_aligned = 2 * values.max_weight
+
 // Returns the details for a failed check. The value mustn't fit the pattern.
 pub fn explain(pattern: Pattern<Value>, value: Value) -> List<Text> {
   found = list("", pattern, value)
@@ -26,7 +30,7 @@ pub fn list(root: Str, pattern: Pattern<Value>, value: Value) -> List<Text> {
   findings.lines
 }
 
-type Findings { lines: List<Text> = [] }
+type Findings { lines: List<Text> = [], aligned: Int = 0 }
 
 // Ends the search once enough has been found.
 data Enough {}
@@ -57,7 +61,15 @@ fn Findings.against_pattern(edit self, path: Str, pattern: Pattern<Value>, value
   match (pattern, value) {
     (:compare(:equal, :text(wanted)), :text(got)) =>
       @note(path, text_difference(wanted.value, got.value))
-    (:compare(:equal, :list(wanted, _)), :list(got, _)) => @align(path, wanted.value, got.value)
+    (:compare(:equal, :list(wanted, wanted_bulk)), :list(got, got_bulk)) => {
+      weight = wanted_bulk.weight + got_bulk.weight
+      if @aligned + weight > max_aligned {
+        return @against_stretch(path, wanted.value, got.value, 0)
+      }
+
+      @aligned += weight
+      @align(path, wanted.value, got.value)
+    }
     (:compare(:equal, :record(wanted, _)), :record(got, _)) => {
       fields = wanted.value.map((name, field) => (name, exactly(field)))
       @against_fields(path, fields, false, got.value)

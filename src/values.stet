@@ -18,7 +18,7 @@ pub type Value =
 
 // The weight counts each value and each byte of text inside a list or a record. It counts shared
 // parts as often as they appear, since that's the work of comparing or showing it.
-pub type Bulk { weight: Size, nesting: Size }
+pub type Bulk { pub readonly weight: Size, nesting: Size }
 
 // An operation that made no sense, such as adding a text to a number.
 pub data Mistake { message: Text }

@@ -76,3 +76,14 @@ expect_stop 'a variable with a long name' <<END
   let $name = 1
   while true { $name += 1 }
 END
+
+# The report on a failure has to be quick too.
+expect_failure 'large lists that differ far down' '[1][4000000]: missing, expected 1' <<END
+  let got = range(0, 4000000)
+  let wanted = got + [1]
+  for i in range(0, 190) {
+    got = [0, got]
+    wanted = [0, wanted]
+  }
+  check got == wanted
+END
