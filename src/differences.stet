@@ -13,6 +13,10 @@ const context_bytes = 40
 // much is enough for any one pair. Once it's used up, lists are compared by position.
 const max_aligned = 2 * values.max_weight
 
+// Writing out a path, an item or a byte of a message takes about as long as comparing this many
+// items.
+const work_per_write = 10
+
 // Returns the details for a failed check. The value mustn't fit the pattern.
 pub fn explain(pattern: Pattern<Value>, value: Value) -> List<Text> {
   found = list("", pattern, value)
@@ -22,21 +26,33 @@ pub fn explain(pattern: Pattern<Value>, value: Value) -> List<Text> {
 
 // Returns a line for each of the first few differences, with paths that start from `root`.
 pub fn list(root: Str, pattern: Pattern<Value>, value: Value) -> List<Text> {
+  search(root, pattern, value).lines
+}
+
+// Returns how many lines `list` would, and adds what finding them took to `work`.
+pub fn count(pattern: Pattern<Value>, value: Value, edit work: Int) -> Int {
+  findings = search("", pattern, value)
+  work += findings.work
+  findings.lines.size
+}
+
+fn search(root: Str, pattern: Pattern<Value>, value: Value) -> Findings {
   var findings = Findings {}
   findings.against_pattern(root, pattern, value) catch Enough(_) {
     findings.lines.push("... and more differences")
   }
 
-  findings.lines
+  findings
 }
 
-type Findings { lines: List<Text> = [], aligned: Int = 0 }
+type Findings { lines: List<Text> = [], aligned: Int = 0, work: Int = 0 }
 
 // Ends the search once enough has been found.
 data Enough {}
 
 fn Findings.note(edit self, path: Str, message: Str) {
   if @lines.size == max_listed { fail Enough {} }
+  @work += work_per_write * message.size
   @lines.push(if path.is_empty() { message } else { "{path}: {message}" })
 }
 
@@ -56,13 +72,16 @@ fn field_path(path: Str, name: Str) -> Text {
 fn exactly(value: Value) -> Pattern<Value> { :compare(:equal, value) }
 
 fn Findings.against_pattern(edit self, path: Str, pattern: Pattern<Value>, value: Value) {
-  var work = 0
-  if patterns.fits(pattern, value, edit work) { return }
+  @work += work_per_write + path.size
+  if patterns.fits(pattern, value, edit @work) { return }
   match (pattern, value) {
-    (:compare(:equal, :text(wanted)), :text(got)) =>
+    (:compare(:equal, :text(wanted)), :text(got)) => {
+      @work += min(wanted.value.size, got.value.size)
       @note(path, text_difference(wanted.value, got.value))
+    }
     (:compare(:equal, :list(wanted, wanted_bulk)), :list(got, got_bulk)) => {
       weight = wanted_bulk.weight + got_bulk.weight
+      @work += work_per_write * weight
       if @aligned + weight > max_aligned {
         return @against_stretch(path, wanted.value, got.value, 0)
       }
@@ -87,6 +106,7 @@ fn Findings.against_fields(
   is_open: Bool,
   got: Map<Text, Value>,
 ) {
+  for (name, _) in wanted { @work += work_per_write + name.size }
   for (name, pattern) in wanted {
     if got.get(name) is some(field) {
       @against_pattern(field_path(path, name), pattern, field)
@@ -98,6 +118,7 @@ fn Findings.against_fields(
   if is_open { return }
   names = Set.of(wanted.map(((name, _)) => name))
   for name, field in got {
+    @work += work_per_write + name.size
     if not names.has(name) { @extra(field_path(path, name), field) }
   }
 }

@@ -1,63 +1,29 @@
 // Explains what went wrong between the calls that were made and those that were expected.
+import ./closest { Found }
 import ./differences
 import ./outcomes { Outcome, Problem }
-import ./patterns { Pattern }
+import ./patterns
 import ./stand_ins { Call, Count, Expectation, Ledger }
-import ./values { Value }
 
 const max_listed = 10
 
 // The ledger has to be as it was when it refused the call.
 pub fn surprise(ledger: Ledger, call: Call) -> Problem {
   summary = "surprising call: {describe_call(call)}"
-  index = ledger.slots.find_where(slot => slot.expectation.is_ban() and slot.expectation.fits(call))
-    else find_closest(ledger, call)
+  found = closest.expectation_for(ledger.slots, call)
     else return Problem { summary, details: ["no call had been expected or allowed"] }
 
-  closest = "closest expectation: {describe(ledger.slots[index].expectation)}"
-  Problem { summary, details: [closest] + outcomes.indented(objections(ledger, index, call)) }
+  heading = "closest expectation: {describe(ledger.slots[found.index].expectation)}"
+  Problem { summary, details: explained(found, heading, objections(ledger, found.index, call)) }
 }
 
-// Goes by the operation, then by the arguments, and then by which still wants a call.
-fn find_closest(ledger: Ledger, call: Call) -> Size? {
-  ledger.slots.find_min_by(slot => {
-    expectation = slot.expectation
-    (
-      operation_distance(expectation.operation, call.operation),
-      expectation.is_ban(),
-      argument_distance(expectation, call),
-      not slot.is_owed(),
-      slot.is_full(),
-      -expectation.depth,
-    )
-  })
-}
-
-fn operation_distance(a: Str, b: Str) -> Int {
-  (service_a, name_a) = a.cut('.')
-  (service_b, name_b) = b.cut('.')
-  if a == b { 0 } else if service_a == service_b or name_a == name_b { 1 } else { 2 }
-}
-
-// Counts the arguments that don't fit, then the differences inside them, and then, as a negative
-// number, the bytes that unequal texts share at their ends.
-fn argument_distance(expectation: Expectation, call: Call) -> (Int, Int, Int) {
-  var misfits = (expectation.arguments.size - call.arguments.size).abs(), inside = 0, shared = 0
-  for index, pattern in expectation.arguments {
-    argument = call.arguments.get(index) else break
-    found = differences.list("", pattern, argument).size
-    if found == 0 { continue }
-    misfits += 1
-    inside += found
-    shared += shared_bytes(pattern, argument)
+fn explained(found: Found, take heading: Text, reasons: [Text]) -> List<Text> {
+  var lines = [heading] + outcomes.indented(reasons)
+  if found.is_partial {
+    lines.push("there was too much to compare, so a later one may be closer")
   }
 
-  (misfits, inside, -shared)
-}
-
-fn shared_bytes(pattern: Pattern<Value>, value: Value) -> Int {
-  (:compare(:equal, :text(wanted)), :text(got)) = (pattern, value) else return 0
-  wanted.value.common_prefix(got.value).size + wanted.value.common_suffix(got.value).size
+  lines
 }
 
 // Says why a slot didn't take a call.
@@ -113,27 +79,17 @@ pub fn outstanding(outcome: Outcome) -> List<Problem> {
 fn near_miss(ledger: Ledger, index: Size) -> List<Text> {
   slot = ledger.slots[index]
   expectation = slot.expectation
-  var candidates = List<Size>()
-  for position, entry in ledger.log {
-    if entry.slot != index and entry.call.operation == expectation.operation {
-      candidates.push(position)
-    }
-  }
-
-  position = candidates.min_by(
-    each => (argument_distance(expectation, ledger.log[each].call), each < slot.since)
-  ) else return []
-  entry = ledger.log[position]
+  found = closest.call_for(ledger, index) else return []
+  entry = ledger.log[found.index]
   reasons: List<Text> = if not expectation.fits(entry.call) {
     argument_differences(expectation, entry.call)
-  } else if position < slot.since {
+  } else if found.index < slot.since {
     ["it fits, but was made before this expectation was declared"]
   } else {
     ["it fits, but went to {describe(ledger.slots[entry.slot].expectation)}"]
   }
 
-  ["closest call: {describe_call(entry.call)} on line {entry.call.line}"]
-    + outcomes.indented(reasons)
+  explained(found, "closest call: {describe_call(entry.call)} on line {entry.call.line}", reasons)
 }
 
 // Lists the latest calls that the stand-ins took, with the expectation that took each.

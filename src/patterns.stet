@@ -67,15 +67,27 @@ pub fn brief(pattern: Pattern<Value>) -> Text {
     :anything => "any"
     :compare(:equal, value) => value.brief()
     :compare(comparison, value) => "{comparison.symbol} {value.brief()}"
-    :list(items, is_open) => bracket("[", items.map(item => brief(item)), is_open, "]")
+    :list(items, is_open) => bracket("[", items, item => brief(item), is_open, "]")
     :record(fields, is_open) => {
-      parts = fields.map(((name, field)) => "{values.field_label(name)}: {brief(field)}")
-      bracket("\{", parts, is_open, "}")
+      bracket("\{", fields, ((name, field)) => brief_field(name, field), is_open, "}")
     }
   }
 }
 
-fn bracket(opener: Str, take parts: List<Text>, is_open: Bool, closer: Str) -> Text {
-  if is_open { parts.push("..") }
-  values.shorten("{opener}{parts.join(", ")}{closer}")
+fn brief_field(name: Str, field: Pattern<Value>) -> Text {
+  "{values.field_label(name.first_bytes(values.brief_bytes))}: {brief(field)}"
+}
+
+// Doesn't look at the parts that would be cut off, so a long pattern is as quick as a short one.
+fn bracket<T>(opener: Str, parts: [T], show: fn(T) -> Text, is_open: Bool, closer: Str) -> Text {
+  var shown = List<Text>(), size = 0
+  for part in parts {
+    if size > values.brief_bytes { break }
+    text = show(part)
+    size += text.size
+    shown.push(text)
+  }
+
+  if is_open { shown.push("..") }
+  values.shorten("{opener}{shown.join(", ")}{closer}")
 }

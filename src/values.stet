@@ -6,7 +6,7 @@ pub const max_weight = 10_000_000
 pub const max_nesting = 200
 
 // How much of a value a report shows on one line.
-const brief_bytes = 160
+pub const brief_bytes = 160
 
 pub type Value =
   | nothing
@@ -207,7 +207,7 @@ fn Value.write(self, edit out: Text, enough: Int) {
       var separator = ""
       for name, value in fields.value {
         if out.size > enough { return }
-        out.add("{separator}{field_label(name)}: ")
+        out.add("{separator}{field_label(name.first_bytes(enough))}: ")
         value.write(edit out, enough)
         separator = ", "
       }

@@ -87,3 +87,28 @@ expect_failure 'large lists that differ far down' '[1][4000000]: missing, expect
   }
   check got == wanted
 END
+
+expect_failure 'a surprise among many large patterns' 'a later one may be closer' <<END
+  let wanted = range(0, 100000)
+  for i in range(0, 20000) { allow S.f(wanted) }
+  S.f([1])
+END
+
+expect_failure 'a large pattern that many calls missed' 'a later one may be closer' <<END
+  expect S.f(range(0, 100000))
+  allow S.f(any)
+  for i in range(0, 20000) { S.f([i]) }
+END
+
+expect_failure 'a long pattern that many calls missed' 'closest call: S.f(0)' <<END
+  expect S.f([$(seq -s , 50000), ..])
+  allow S.f(any)
+  for i in range(0, 100000) { S.f(i) }
+END
+
+# A search of this size is still complete, and so finds the last one.
+expect_failure 'a surprise among many documents' 'x.version: expected 1999, got -1' <<END
+  let page = text(range(0, 1000))
+  for i in range(0, 2000) { expect S.f({id: i, version: i, page: page}) }
+  S.f({id: 1999, version: -1, page: page})
+END
