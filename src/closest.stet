@@ -1,5 +1,7 @@
 // Finds the expectation that's closest to a surprising call, and the call that came closest to an
 // outstanding expectation.
+part closest_rules
+
 import ./differences
 import ./patterns { Pattern }
 import ./stand_ins { Call, Expectation, Ledger, Slot }
@@ -17,13 +19,56 @@ pub data Found { index: Size, is_partial: Bool = false }
 
 // Goes by the operation, then by the arguments, and then by which still wants a call.
 pub fn expectation_for(slots: [Slot], call: Call, max_work: Size = default_max_work) -> Found? {
+  claim (result is none) == slots.is_empty()
+  claim if result is some(found) { found.index < slots.size }
+
+  // A forbidden call is blamed on a `never` that it fits.
+  claim if result is some(found) and stand_ins.is_forbidden(slots, call) {
+    found.index < slots.size
+      and is_never(slots[found.index])
+      and stand_ins.describes(slots[found.index].expectation, call)
+  }
+
+  // A report never says that nothing was expected of an operation when something was.
+  claim if result is some(found)
+      and any slot in slots { slot.expectation.operation == call.operation } {
+    found.index < slots.size and slots[found.index].expectation.operation == call.operation
+  }
+
+  // For a call that isn't forbidden, no expectation is of a nearer tier. Nor has one of the same
+  // tier fewer wrong arguments, unless the search says that it was cut short.
+  claim if result is some(found) and not stand_ins.is_forbidden(slots, call) {
+    found.index < slots.size and every other in slots {
+      chosen = slots[found.index]
+      tier(chosen, call) <= tier(other, call)
+        and if tier(chosen, call) == tier(other, call) and not found.is_partial {
+          wrong_arguments(chosen.expectation, call) <= wrong_arguments(other.expectation, call)
+        }
+    }
+  }
+
   ban = slots.find_where(slot => slot.expectation.is_ban() and slot.expectation.fits(call))
   if ban is some(index) { return Found { index } }
 
-  nearest = try slots.map(slot => tier(slot.expectation, call)).min()
+  tiers = tiers_of(slots, call)
+  nearest = try tiers.min()
   var best: Size? = none, best_gap = Gap {}, work = 0
   for index, slot in slots {
-    if tier(slot.expectation, call) != nearest { continue }
+    invariant if best is some(chosen) {
+      chosen < index
+        and tiers[chosen] == nearest
+        and best_gap.misfits == wrong_arguments(slots[chosen].expectation, call)
+    } else {
+      work == 0
+    }
+
+    invariant every other in 0..index {
+      if tiers[other] == nearest {
+        best is not none and best_gap.misfits <= wrong_arguments(slots[other].expectation, call)
+      }
+    }
+
+    if tiers[index] != nearest { continue }
     if work > max_work { return Found { index: try best, is_partial: true } }
     distance = argument_distance(slot.expectation, call)
     work += distance.work
@@ -41,9 +86,40 @@ pub fn expectation_for(slots: [Slot], call: Call, max_work: Size = default_max_w
 // Searches the log for a call of a slot's operation that went to another slot. Of two that are
 // equally close, one that was made after the slot was declared comes first.
 pub fn call_for(ledger: Ledger, wanting: Size, max_work: Size = default_max_work) -> Found? {
+  require wanting < ledger.slots.size
+
+  claim (result is none) == every entry in ledger.log { not is_stray(ledger, wanting, entry) }
+
+  // No such call has fewer wrong arguments, unless the search says that it was cut short.
+  claim if result is some(found) {
+    found.index < ledger.log.size
+      and is_stray(ledger, wanting, ledger.log[found.index])
+      and every other in ledger.log {
+        expectation = ledger.slots[wanting].expectation
+        if is_stray(ledger, wanting, other) and not found.is_partial {
+          wrong_arguments(expectation, ledger.log[found.index].call)
+            <= wrong_arguments(expectation, other.call)
+        }
+      }
+  }
+
   slot = ledger.slots[wanting]
   var best: Size? = none, best_gap = Gap {}, work = 0
   for index, entry in ledger.log {
+    invariant if best is some(chosen) {
+      chosen < index
+        and is_stray(ledger, wanting, ledger.log[chosen])
+        and best_gap.misfits == wrong_arguments(slot.expectation, ledger.log[chosen].call)
+    } else {
+      work == 0
+    }
+
+    invariant every other in ledger.log[..index] {
+      if is_stray(ledger, wanting, other) {
+        best is not none and best_gap.misfits <= wrong_arguments(slot.expectation, other.call)
+      }
+    }
+
     if entry.slot == wanting or entry.call.operation != slot.expectation.operation { continue }
     if work > max_work { return Found { index: try best, is_partial: true } }
     distance = argument_distance(slot.expectation, entry.call)
@@ -60,18 +136,25 @@ pub fn call_for(ledger: Ledger, wanting: Size, max_work: Size = default_max_work
   Found { index: try best }
 }
 
-// The same operation comes first, and then one that shares its service or its name. Within each of
-// those, a `never` comes last.
-fn tier(expectation: Expectation, call: Call) -> Int {
-  2 * operation_distance(expectation.operation, call.operation)
-    + if expectation.is_ban() { 1 } else { 0 }
-}
+// Ranks each slot by its operation, and then by whether it's a `never`.
+fn tiers_of(slots: [Slot], call: Call) -> List<Int> {
+  claim result.size == slots.size
+  claim every index in 0..slots.size { result[index] == tier(slots[index], call) }
 
-// It reads no more of `called` than `expected` is long, since it runs for every slot.
-fn operation_distance(expected: Str, called: Str) -> Int {
-  if expected == called { return 0 }
-  dot = expected.find('.') else panic("an operation's name has its service")
-  if called.starts_with(expected[..dot + 1]) or called.ends_with(expected[dot..]) { 1 } else { 2 }
+  (service, name) = call.operation.cut('.')
+  slots.map(slot => {
+    operation = slot.expectation.operation
+    (its_service, its_name) = operation.cut('.')
+    base = if operation == call.operation {
+      0
+    } else if its_service == service or its_name == name {
+      2
+    } else {
+      4
+    }
+
+    if slot.expectation.is_ban() { base + 1 } else { base }
+  })
 }
 
 // The least is for the slot that wants a call most.
@@ -89,9 +172,16 @@ Gap is Ordered
 data Distance { gap: Gap, work: Int }
 
 fn argument_distance(expectation: Expectation, call: Call) -> Distance {
+  claim result.gap.misfits == wrong_arguments(expectation, call)
+
   var gap = Gap { misfits: (expectation.arguments.size - call.arguments.size).abs() }
   var work = work_per_look
   for index, pattern in expectation.arguments {
+    invariant index <= call.arguments.size
+      and gap.misfits
+        == (expectation.arguments.size - call.arguments.size).abs()
+          + misfits_before(expectation, call, index)
+
     argument = call.arguments.get(index) else break
     work += work_per_look
     if patterns.fits(pattern, argument, edit work) { continue }
