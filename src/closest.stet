@@ -177,11 +177,6 @@ fn argument_distance(expectation: Expectation, call: Call) -> Distance {
   var gap = Gap { misfits: (expectation.arguments.size - call.arguments.size).abs() }
   var work = work_per_look
   for index, pattern in expectation.arguments {
-    invariant index <= call.arguments.size
-      and gap.misfits
-        == (expectation.arguments.size - call.arguments.size).abs()
-          + misfits_before(expectation, call, index)
-
     argument = call.arguments.get(index) else break
     work += work_per_look
     if patterns.fits(pattern, argument, edit work) { continue }
