@@ -38,12 +38,23 @@ test "which expectation is closest doesn't depend on where it's declared" {
     (`allow Mail.send(1, 2)`, `expect Sms.send(3, 4)`, `Mail.send(3, 4)`),
     (`allow Mail.quit()`, `expect Sms.ping()`, `Mail.send(3, 4)`),
     (`allow Mail.send(1, [1, 0])`, `expect Mail.send(1, [0, 0])`, `Mail.send(1, [1, 1])`),
+    (
+      `allow Mail.send([0, 1], [1, 0])`,
+      `expect Mail.send([0, 0], [1, 0])`,
+      `Mail.send([1, 1], [1, 1])`,
+    ),
     (`allow Mail.send("ann", 1)`, `expect Mail.send("bo", 1)`, `Mail.send("anne", 1)`),
     (`expect Mail.send(1, 1)`, `allow Mail.send(1, 2)`, `Mail.send(1, 3)`),
     (`allow Mail.send(0, 0)`, `expect Mail.send(1, 2) never`, `Mail.send(1, 3)`),
     (`expect Mail.send(1, any) never`, `expect Mail.send(1, 3)`, `Mail.send(1, 3)`),
   )
   expect closest_line(near, far, call) == "first" and closest_line(far, near, call) == "second"
+}
+
+test "an expectation that has room is closer than one that's full" {
+  setup = `expect Mail.send(1, 1); allow Mail.send(1, 2); Mail.send(1, 1); Mail.send(1, 3)`
+  expect surprise_in(setup)[0]
+    == "closest expectation: Mail.send(1, 2) any number of times (line 2)"
 }
 
 test "each kind of surprise has its reason" {

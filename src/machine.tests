@@ -443,3 +443,40 @@ test "a very long name counts each time that it's handled" {
   name = "n".repeat(1000)
   expect steps_in(setup.replace("NAME", name), declarations.replace("NAME", name)) / 100 == times
 }
+
+test "each operation counts what it reads and what it builds" {
+  expect thousands_in("let x = late + late") == 2
+  expect thousands_in("let x = long + long") == 2
+  expect thousands_in("let x = keyed + keyed") == 1
+  expect thousands_in("let x = keyed[long]") == 1
+  expect thousands_in("late[0] = 1") == 1
+  expect thousands_in("keyed.a = 1") == 1
+  expect thousands_in("range(0, 1000)") == 1
+  expect thousands_in("size(long)") == 1
+  expect thousands_in("number(long)") == 1
+  expect thousands_in("keys(keyed)") == 1
+  expect thousands_in("slice(long, 0, 1)") == 1
+  expect thousands_in(`split(long, "none")`) == 1
+  expect thousands_in(`join([long], "")`) == 2
+  expect thousands_in("check late matches (late)") == 1
+}
+
+test "sharing a value costs nothing more" {
+  expect thousands_in("let x = [late, \{a: long}, size(late), slice(late, 0, 1)]") == 0
+}
+
+test "each part of a pattern counts when it's tried" {
+  anys = List.filled(1000, "any").join(", ")
+  setup = "let x = range(0, 1000); allow S.f([{anys}])"
+
+  // The argument itself counts for one thousand.
+  expect steps_of(setup, "S.f(x)") / 100 == 2
+}
+
+test "a call counts each further search of a sequence" {
+  bans = `for n in range(0, 1000) { expect S.f(0) never }`
+  slots = bans + `; in order { allow S.f(1) }; in order { expect S.f(1) }`
+
+  // It passes over each slot, tries each `never`, and searches again for the one that's owed.
+  expect steps_of(slots, "S.f(1)") / 100 == 3
+}

@@ -172,7 +172,7 @@ test "a value fits a pattern just when the model says so" (shape: Shape, sample:
   for slip in Slip.all { expect_agreement(shape, shape.example(slip, sample)) }
 }
 
-test "each condition agrees with the model on each kind of value" {
+test "each condition agrees with the model on each kind of value, alone or nested" {
   samples: List<Sample> = [
     :nothing,
     :truth(false),
@@ -187,7 +187,15 @@ test "each condition agrees with the model on each kind of value" {
   ]
   for comparison in Comparison.all {
     for operand in samples {
-      for sample in samples { expect_agreement(:condition(comparison, operand), sample) }
+      shape = Shape.condition(comparison, operand)
+      for sample in samples {
+        expect_agreement(shape, sample)
+        expect_agreement(:list([shape], false), :list([sample]))
+        expect_agreement(
+          :record(Map.of_pairs([(Word.a, shape)]), false),
+          :record(Map.of_pairs([(Word.a, sample)])),
+        )
+      }
     }
   }
 }
