@@ -9,6 +9,9 @@
   would take it, since a surprising failure does less harm than a surprising pass.
 - **What about code that never ends?** The spec gives no limits, but one runaway scenario would take
   the results of all the others with it. So each run has limits, which count work and not time.
+- **May a report settle for an expectation that isn't the closest?** Only when comparing them all
+  would take more work than a whole run may do by default, and then it says so. Otherwise one
+  failure's report could hold up the other results for hours. The verdict is the same either way.
 
 ## Rules that must always hold
 1. A scenario gives the same result alone as it does in the full run.
@@ -18,6 +21,9 @@
 5. A surprising call (unexpected, forbidden, one too many or out of order) always fails its scenario,
    even if the code under test catches failures.
 6. The command exits with 0 only if something ran, every file was understood, and every run passed.
+7. A call gets the next reply of the expectation that it satisfies.
+8. No run can hold up the others without end. All of its work counts toward its step limit, and the
+   work of its report is bounded too.
 
 ## Other rules
 LANGUAGE.md has the rules of the language itself.
@@ -27,8 +33,15 @@ LANGUAGE.md has the rules of the language itself.
   wrong names are. Either stops the whole file, even if `--line` or `--only` selects another part.
 - A scenario with no checks and no expectations passes, if it makes no call and raises nothing.
 - `--line` needs a single file. Several lines narrow the selection, and so does adding `--only`.
-- The closest expectation is a `never` that fits, or else is chosen by operation, then by the fewest
-  wrong arguments, the fewest differences inside them, the most alike texts, and which is still owed.
+- The closest expectation is a `never` that fits. Otherwise it's of the call's operation, or failing
+  that, of one with the same service or name. Among those, a `never` comes last. Then it's chosen by
+  the fewest wrong arguments, the fewest differences inside them, the most alike texts, which is still
+  owed, which has room, the innermost scenario, and the first declared.
+- The closest call to an outstanding expectation is one of its operation that went elsewhere. It's
+  chosen by its arguments in the same way, then by being made after the declaration, then the first.
+- Either search stops after about 100,000,000 items and bytes, whatever `--max-steps` says.
 - A report cuts a value at 160 bytes, and lists at most ten differences for a value, ten outstanding
   expectations and the last ten calls. A list's indexes are those of the value that was got.
+- Lists are lined up, so that one insertion is one difference. After 20,000,000 items and bytes of
+  one pair of values, the lists inside them are compared by position.
 - Control characters in titles, file names and source lines are replaced when they're printed.

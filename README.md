@@ -79,16 +79,32 @@ If there's none, the call is a surprise, which ends the run and can't be caught.
 ## What's proved, and what's tested
 These are proved, for the ledger that keeps a run's expectations and calls (src/stand_ins.stet):
 - Each call counts toward exactly the one expectation that the order above gives, or toward none if
-  it's a surprise. No expectation takes more calls than it allows.
+  it's a surprise or the run is out of steps. No expectation takes more calls than it allows.
+- A call gets that expectation's next reply, or its last one again, or `none` if it has none.
 - A sequence never moves past a step that isn't met, and never goes back.
 - A run passes exactly when it finished, its ledger saw no surprise, and each expectation there has
   had its minimum of calls.
 
-It's also proved that the exit code is 0 exactly when the totals have a pass, no failure and no bad
-file. Whether a value fits a pattern is only tested, and so is getting a file's expectations and
-calls to the ledger, and its verdicts to the totals.
+These are proved too:
+- A value fits a pattern exactly when LANGUAGE.md's table says so, once both have been evaluated.
+  The table is stated apart from the code, in src/pattern_rules.stet. It relies on the parser to
+  refuse a pattern that names a field twice, which is only tested.
+- The closest expectation to a forbidden call is a `never` that it fits. For any other surprise, it's
+  of the nearest operation, which is the call's own if anything was expected of that. It's a `never`
+  only if all those that are as near are. Among the rest it has the fewest wrong arguments, unless
+  the search says that it was cut short.
+- The closest call to an outstanding expectation is one of that operation that went elsewhere, and
+  has the fewest wrong arguments, with the same exception. There's one whenever there was such a call.
+- The exit code is 0 exactly when the totals have a pass, no failure and no bad file.
 
 The compiler checks that a run can't reach a file, the clock or anything else outside, or change
-what another run reads. That a scenario reports the same alone as in the full run, and that each
-runs once for each row, is tested on generated trees of scenarios. Parsing, evaluation, replies and
-the reports are only tested.
+what another run reads. The limits on steps, sizes and nesting are checked as a run goes.
+
+The rest is only tested:
+- On generated files, against plain models: that each scenario runs once for each row and reports
+  the same alone as in the full run; that a file's patterns, expectations and replies reach the
+  ledger as written, and its verdicts reach the totals; and how ties for the closest are broken.
+- That the step limit bounds a run's work. Tests check what each kind of operation costs, and
+  test/work.sh times the built program on files that do as much as they can in each step.
+- On chosen cases: that a search for the closest is cut short only when it's very large, and the rest
+  of parsing, evaluation and the reports.

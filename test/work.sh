@@ -1,6 +1,6 @@
 #!/bin/sh
 # Checks that the step limit bounds a run's work. Each scenario does as much as it can in each step.
-# They take up to a few seconds, but would take minutes or hours if that work weren't counted.
+# They take up to a few seconds, and from ten times as long to hours if that work isn't counted.
 set -eu
 
 # Usage: expect_failure TITLE TEXT-THAT-THE-REPORT-HAS < SETUP
