@@ -29,3 +29,9 @@ test table_complaint {
   "| a |;| 1;| 2 |"        => "4:1: expected `|` to end the cell, on its line, but found `|`"
   "| a |;| 1 | };examples" => "4:1: a scenario has at most one table of examples"
 }
+
+// With a name twice, a pattern's count of fields would let it overlook another.
+test "a pattern can't name a field twice" {
+  expect complaint(`scenario "s" { check 1 matches {a: any, "a": any} }`)
+    == `1:41: the field "a" is given twice`
+}
