@@ -35,3 +35,8 @@ test "a pattern can't name a field twice" {
   expect complaint(`scenario "s" { check 1 matches {a: any, "a": any} }`)
     == `1:41: the field "a" is given twice`
 }
+
+test "`not` can't turn a check for a failure around" {
+  expect complaint(`scenario "s" { check not pay() fails }`)
+    == "1:32: `fails` makes a check of its own, and can't be joined with `not`, `and` or `or`"
+}
