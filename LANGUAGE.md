@@ -36,6 +36,9 @@ tables multiply.
 | `check value matches PATTERN` | the value fits the pattern |
 | `check f() fails`, `check f() fails PATTERN` | it raises a failure, which fits the pattern |
 
+`matches` and `fails` can't be joined with `not`, `and` or `or`, so give each a check of its own. To
+check that a call doesn't fail, just make it.
+
 ## Stand-ins
 A service lists its operations, one on each line. Any code can call one, as in
 `Bank.charge("visa", 100)`, and the running scenario's expectations answer.

@@ -9,22 +9,26 @@ import ./values
 pub fn parse(edit input: Reader) -> Expression {
   max_depth max_source_nesting
 
-  first = conjunction(edit input)
+  disjunction(negation(edit input), edit input)
+}
+
+// Reads the rest of an expression, given all that comes before its first `and` or `or`.
+pub fn disjunction(take start: Expression, edit input: Reader) -> Expression {
+  first = conjunction(start, edit input)
   if not input.sees("or") { return first }
   var operands: List<Expression> = [first]
-  while input.eat("or") { operands.push(conjunction(edit input)) }
+  while input.eat("or") { operands.push(conjunction(negation(edit input), edit input)) }
   :either(operands)
 }
 
-fn conjunction(edit input: Reader) -> Expression {
-  first = negation(edit input)
+fn conjunction(take first: Expression, edit input: Reader) -> Expression {
   if not input.sees("and") { return first }
   var operands: List<Expression> = [first]
   while input.eat("and") { operands.push(negation(edit input)) }
   :all(operands)
 }
 
-fn negation(edit input: Reader) -> Expression {
+pub fn negation(edit input: Reader) -> Expression {
   max_depth max_source_nesting
 
   if input.eat("not") { return :opposite(negation(edit input)) }

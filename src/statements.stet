@@ -75,10 +75,27 @@ fn branches(edit input: Reader) -> Action {
 }
 
 fn check(edit input: Reader) -> Check {
-  subject = expressions.parse(edit input)
-  if input.eat("matches") { return :matches(subject, expressions.pattern(edit input)) }
-  if not input.eat("fails") { return :holds(subject) }
-  :raises(subject, if input.is_at_line_end() { :anything } else { expressions.pattern(edit input) })
+  is_negated = input.sees("not")
+  first = expressions.negation(edit input)
+  if not is_negated {
+    if input.eat("matches") { return :matches(first, expressions.pattern(edit input)) }
+    if input.eat("fails") { return :raises(first, failure_pattern(edit input)) }
+  }
+
+  // If the whole condition were the subject, `check not f() fails` would pass when f fails.
+  condition = expressions.disjunction(first, edit input)
+  if input.sees("matches") or input.sees("fails") {
+    word = input.peek().spelling
+    fail input.error(
+      "`{word}` makes a check of its own, and can't be joined with `not`, `and` or `or`"
+    )
+  }
+
+  :holds(condition)
+}
+
+fn failure_pattern(edit input: Reader) -> Pattern<Expression> {
+  if input.is_at_line_end() { :anything } else { expressions.pattern(edit input) }
 }
 
 fn expectation(edit input: Reader) -> Expectation {
