@@ -306,3 +306,14 @@ test "an example with a piece cut out is refused or run, and never crashes" (sta
     expect if outcome.is_pass() { lines.size == 1 } else { lines.size >= 4 }
   })
 }
+
+test "a file whose lines end with CR isn't taken for one long comment" with scenarios {
+  with_tool(() => {
+    write_file("cr.scn", "# Paying\rscenario \"broken\" \{\r  check false\r}\r")
+    expect run_command("-q cr.scn ok.scn") == CommandResult {
+      exit_code: 2,
+      stdout: "1 passed, 0 failed, 1 file couldn't be run\n",
+      stderr: "cr.scn:1:9: a line has to end with LF or CR LF, and not CR alone\n",
+    }
+  })
+}
