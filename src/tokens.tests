@@ -33,3 +33,27 @@ test complaint {
 test "any quoted text reads back the same" (text: Text) {
   expect split(values.quote(text))[0].kind == :text(text)
 }
+
+table Line   | source: Str {
+  blank      | ""
+  code       | "check a"
+  comment    | "# check b"
+  code_noted | "check c  # d"
+}
+
+table Break | source: Str {
+  lf        | "\n"
+  cr_lf     | "\r\n"
+  cr        | "\r"
+}
+
+test "however its lines end, a file is refused or all its code is read" (lines: [(Line, Break)]) {
+  source = lines.map(((line, end)) => "{line.source}{end.source}").join("")
+  found = spellings(source) catch _ {
+    expect lines.any(((_, end)) => end is :cr)
+    return
+  }
+
+  code = lines.map(((line, _)) => "{line.source.cut('#').0} ").join("")
+  expect found == code.words().list().join(" ")
+}
