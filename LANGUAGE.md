@@ -147,4 +147,4 @@ give the same result on every machine.
 - Running code may nest 4,000 expressions and 4,000 blocks, so a simple function can recurse more
   than 1,000 deep.
 
-A file whose source is nested more than 100 deep is refused.
+A file is refused if its source is nested more than 100 deep, or has a CR without an LF after it.

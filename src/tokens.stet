@@ -52,6 +52,12 @@ pub fn split(source: Str) -> List<Token> {
 }
 
 fn split_line(text: Str, line: Int, edit tokens: List<Token>) {
+  // An editor shows a CR as a line break, so a comment that ran past one would hide code.
+  if text.cut('\r') is (before, some(_)) {
+    at = Position { line, column: before.char_count() + 1 }
+    fail SourceError { at, message: "a line has to end with LF or CR LF, and not CR alone" }
+  }
+
   var input = scan.new(text), column = 1, starts_line = true
   loop {
     space = input.eat_while(blanks)
