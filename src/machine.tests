@@ -480,3 +480,9 @@ test "a call counts each further search of a sequence" {
   // It passes over each slot, tries each `never`, and searches again for the one that's owed.
   expect steps_of(slots, "S.f(1)") / 100 == 3
 }
+
+test "lists of records are lined up whatever the order of their fields" {
+  got = `[{id: 0, name: "z"}, {id: 1, name: "a"}, {id: 2, name: "b"}]`
+  expect differences_in(got + ` == [{name: "a", id: 1}, {name: "b", id: 2}]`)
+    == [`[0]: unexpected {id: 0, name: "z"}`]
+}
