@@ -35,3 +35,29 @@ test "a long text is shown around its first difference" {
   expect text_difference("a\n\nbc" + start, "a\n\nb")
     == `from line 3, character 2, expected "a\n\nbc` + "é".repeat(19) + `"..., got "a\n\nb"`
 }
+
+// Returns an equal value, with the fields of each record in the opposite order.
+fn reordered(value: Value) -> Value {
+  match value {
+    :list(items, _) => values.of_list(items.value.map(item => reordered(item)))
+    :record(fields, _) => {
+      pairs = fields.value.map((name, field) => (name, reordered(field)))
+      values.of_record(Map.of_pairs(pairs.reversed()))
+    }
+    else => value
+  }
+}
+
+test "one insertion or removal is one difference, however the rest is written" (
+  samples: List<Sample>,
+  extra: Sample,
+  place: u8,
+) {
+  shorter = samples.map(sample => sample.value())
+  var longer = shorter.map(item => reordered(item))
+  longer.insert(Int(place) % (shorter.size + 1), extra.value())
+  added = list("", exactly(values.of_list(shorter)), values.of_list(longer))
+  expect added.size == 1 and added[0].contains("]: unexpected ")
+  removed = list("", exactly(values.of_list(longer)), values.of_list(shorter))
+  expect removed.size == 1 and removed[0].contains("]: missing, ")
+}
