@@ -147,7 +147,7 @@ fn Findings.against_items(
 // Lines up the items that two lists share, so that one insertion is one difference. The indexes
 // that it reports are those of the list that was got.
 fn Findings.align(edit self, path: Str, wanted: [Value], got: [Value]) {
-  changes = diff.items(wanted.map(item => item.source()), got.map(item => item.source()))
+  changes = diff.items(wanted.map(item => key_of(item)), got.map(item => key_of(item)))
 
   // Among repeated items, a diff may take one changed item for an insertion and a distant removal.
   edits = changes.count(change => change is not :same(_, _))
@@ -164,6 +164,34 @@ fn Findings.align(edit self, path: Str, wanted: [Value], got: [Value]) {
   }
 
   @against_stretch(path, wanted[wanted_from..], got[got_from..], got_from)
+}
+
+// Returns a text that two values share exactly when they're equal. Their source wouldn't do, since
+// it shows the order of fields.
+fn key_of(value: Value) -> Text {
+  var key = ""
+  write_key(value, edit key)
+  key
+}
+
+fn write_key(value: Value, edit key: Text) {
+  match value {
+    :list(items, _) => {
+      key.add("[")
+      for item in items.value { write_key(item, edit key) }
+      key.add("]")
+    }
+    :record(fields, _) => {
+      key.add("\{")
+      for name in fields.value.keys().sorted() {
+        key.add(values.quote(name))
+        write_key(fields.value[name], edit key)
+      }
+
+      key.add("}")
+    }
+    else => key.add("{value.source()},")
+  }
 }
 
 fn unequal_positions(wanted: [Value], got: [Value]) -> Int {
