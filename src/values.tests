@@ -36,3 +36,7 @@ test "a value is refused before it's too deep to compare" {
   for _ in 0..200 { value = of_list([value]) }
   expect of_list([value]) fails Mistake { message: "a value is nested more than 200 deep" }
 }
+
+test "a text that's cut between wide characters doesn't look whole" {
+  expect of_text("ab" + "語".repeat(100)).brief() == "\"ab{"語".repeat(52)}..."
+}
