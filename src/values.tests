@@ -40,3 +40,11 @@ test "a value is refused before it's too deep to compare" {
 test "a text that's cut between wide characters doesn't look whole" {
   expect of_text("ab" + "語".repeat(100)).brief() == "\"ab{"語".repeat(52)}..."
 }
+
+test "a value is shown whole, or as the start of its source and then dots" {
+  text =
+    "a".repeat(each(0..4)) + each("a", "é", "語", "😀", "\n").repeat(each(39, 52, 79, 158, 200))
+  value = each(of_text(text), of_list([of_text(text)]), record([(text, of_text(text))]))
+  source = value.source()
+  expect value.brief() == if source.size <= 160 { source } else { "{source.first_bytes(160)}..." }
+}
