@@ -75,7 +75,7 @@ pub fn brief(pattern: Pattern<Value>) -> Text {
 }
 
 fn brief_field(name: Str, field: Pattern<Value>) -> Text {
-  "{values.field_label(name.first_bytes(values.brief_bytes))}: {brief(field)}"
+  "{values.field_label(values.start_of(name, values.brief_bytes))}: {brief(field)}"
 }
 
 // Doesn't look at the parts that would be cut off, so a long pattern is as quick as a short one.

@@ -185,13 +185,17 @@ pub fn shorten(text: Str) -> Text {
   if text.size > brief_bytes { "{text.first_bytes(brief_bytes)}..." } else { text }
 }
 
+// Returns the whole text, or else more than `enough` bytes of it, so that `shorten` will mark the
+// cut. A character takes up to four.
+pub fn start_of(text: Str, enough: Int) -> Str { text.first_bytes(min(enough, text.size) + 4) }
+
 // May stop early once `out` is longer than `enough`.
 fn Value.write(self, edit out: Text, enough: Int) {
   match self {
     :nothing => out.add("none")
     :bool(truth) => out.add("{truth}")
     :number(number) => out.add_int(number)
-    :text(text) => out.add(quote(text.value.first_bytes(enough)))
+    :text(text) => out.add(quote(start_of(text.value, enough)))
     :list(items, _) => {
       out.add("[")
       for index, item in items.value {
@@ -207,7 +211,7 @@ fn Value.write(self, edit out: Text, enough: Int) {
       var separator = ""
       for name, value in fields.value {
         if out.size > enough { return }
-        out.add("{separator}{field_label(name.first_bytes(enough))}: ")
+        out.add("{separator}{field_label(start_of(name, enough))}: ")
         value.write(edit out, enough)
         separator = ", "
       }
