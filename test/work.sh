@@ -112,3 +112,10 @@ expect_failure 'a surprise among many documents' 'x.version: expected 1999, got 
   for i in range(0, 2000) { expect S.f({id: i, version: i, page: page}) }
   S.f({id: 1999, version: -1, page: page})
 END
+
+expect_failure 'ten large expectations that one call missed' 'x[0]: missing, expected 0' <<END
+  let wanted = range(0, 9000000)
+  for i in range(0, 10) { expect S.f(wanted) }
+  allow S.f(any)
+  S.f(range(1, 9000001))
+END
