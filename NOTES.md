@@ -39,9 +39,11 @@ LANGUAGE.md has the rules of the language itself.
   owed, which has room, the innermost scenario, and the first declared.
 - The closest call to an outstanding expectation is one of its operation that went elsewhere. It's
   chosen by its arguments in the same way, then by being made after the declaration, then the first.
-- Either search stops after about 100,000,000 items and bytes, whatever `--max-steps` says.
+- One report's searches stop after about 100,000,000 items and bytes in all, whatever `--max-steps`
+  says. An item that has to be lined up counts for ten.
 - A report cuts a value at 160 bytes, and lists at most ten differences for a value, ten outstanding
   expectations and the last ten calls. A list's indexes are those of the value that was got.
-- Lists are lined up, so that one insertion is one difference. After 20,000,000 items and bytes of
-  one pair of values, the lists inside them are compared by position.
+- Lists are lined up, so that one insertion is one difference. They're compared by position once a
+  report has lined up about 20,000,000 items and bytes, and so is a list pattern that has `any`, `..`
+  or a comparison in it.
 - Control characters in titles, file names and source lines are replaced when they're printed.

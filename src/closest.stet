@@ -3,13 +3,10 @@
 part closest_rules
 
 import ./differences
+import ./efforts { Effort }
 import ./patterns { Pattern }
 import ./stand_ins { Call, Expectation, Ledger, Slot }
 import ./values { Value }
-
-// A search goes no further once it has handled this many items and bytes, as many as a run may by
-// default. The run didn't pay for it, since a call only looks as far as the first difference.
-const default_max_work = 100_000_000
 
 // What it costs to look at a candidate or at one of its arguments, apart from what's in them.
 const work_per_look = 10
@@ -18,9 +15,12 @@ const work_per_look = 10
 pub data Found { index: Size, is_partial: Bool = false }
 
 // Goes by the operation, then by the arguments, and then by which still wants a call.
-pub fn expectation_for(slots: [Slot], call: Call, max_work: Size = default_max_work) -> Found? {
+pub fn expectation_for(slots: [Slot], call: Call, edit effort: Effort) -> Found? {
   claim (result is none) == slots.is_empty()
   claim if result is some(found) { found.index < slots.size }
+
+  // It's only cut short once the effort is spent.
+  claim if result is some(found) and found.is_partial { effort.work > effort.limit }
 
   // A forbidden call is blamed on a `never` that it fits.
   claim if result is some(found) and stand_ins.is_forbidden(slots, call) {
@@ -52,14 +52,12 @@ pub fn expectation_for(slots: [Slot], call: Call, max_work: Size = default_max_w
 
   tiers = tiers_of(slots, call)
   nearest = try tiers.min()
-  var best: Size? = none, best_gap = Gap {}, work = 0
+  var best: Size? = none, best_gap = Gap {}
   for index, slot in slots {
     invariant if best is some(chosen) {
       chosen < index
         and tiers[chosen] == nearest
         and best_gap.misfits == wrong_arguments(slots[chosen].expectation, call)
-    } else {
-      work == 0
     }
 
     invariant every other in 0..index {
@@ -69,15 +67,15 @@ pub fn expectation_for(slots: [Slot], call: Call, max_work: Size = default_max_w
     }
 
     if tiers[index] != nearest { continue }
-    if work > max_work { return Found { index: try best, is_partial: true } }
-    distance = argument_distance(slot.expectation, call)
-    work += distance.work
-    if best is some(chosen) and (best_gap, need(slots[chosen])) <= (distance.gap, need(slot)) {
-      continue
+    gap = gap_between(slot.expectation, call, edit effort)
+    if best is some(chosen) and effort.is_spent() {
+      return Found { index: chosen, is_partial: true }
     }
 
+    if best is some(chosen) and (best_gap, need(slots[chosen])) <= (gap, need(slot)) { continue }
+
     best = index
-    best_gap = distance.gap
+    best_gap = gap
   }
 
   Found { index: try best }
@@ -85,10 +83,13 @@ pub fn expectation_for(slots: [Slot], call: Call, max_work: Size = default_max_w
 
 // Searches the log for a call of a slot's operation that went to another slot. Of two that are
 // equally close, one that was made after the slot was declared comes first.
-pub fn call_for(ledger: Ledger, wanting: Size, max_work: Size = default_max_work) -> Found? {
+pub fn call_for(ledger: Ledger, wanting: Size, edit effort: Effort) -> Found? {
   require wanting < ledger.slots.size
 
   claim (result is none) == every entry in ledger.log { not is_stray(ledger, wanting, entry) }
+
+  // It's only cut short once the effort is spent.
+  claim if result is some(found) and found.is_partial { effort.work > effort.limit }
 
   // No such call has fewer wrong arguments, unless the search says that it was cut short.
   claim if result is some(found) {
@@ -104,14 +105,12 @@ pub fn call_for(ledger: Ledger, wanting: Size, max_work: Size = default_max_work
   }
 
   slot = ledger.slots[wanting]
-  var best: Size? = none, best_gap = Gap {}, work = 0
+  var best: Size? = none, best_gap = Gap {}
   for index, entry in ledger.log {
     invariant if best is some(chosen) {
       chosen < index
         and is_stray(ledger, wanting, ledger.log[chosen])
         and best_gap.misfits == wrong_arguments(slot.expectation, ledger.log[chosen].call)
-    } else {
-      work == 0
     }
 
     invariant every other in ledger.log[..index] {
@@ -121,16 +120,17 @@ pub fn call_for(ledger: Ledger, wanting: Size, max_work: Size = default_max_work
     }
 
     if entry.slot == wanting or entry.call.operation != slot.expectation.operation { continue }
-    if work > max_work { return Found { index: try best, is_partial: true } }
-    distance = argument_distance(slot.expectation, entry.call)
-    work += distance.work
-    if best is some(chosen)
-        and (best_gap, chosen < slot.since) <= (distance.gap, index < slot.since) {
+    gap = gap_between(slot.expectation, entry.call, edit effort)
+    if best is some(chosen) and effort.is_spent() {
+      return Found { index: chosen, is_partial: true }
+    }
+
+    if best is some(chosen) and (best_gap, chosen < slot.since) <= (gap, index < slot.since) {
       continue
     }
 
     best = index
-    best_gap = distance.gap
+    best_gap = gap
   }
 
   Found { index: try best }
@@ -168,24 +168,23 @@ data Gap { misfits: Int = 0, differences: Int = 0, unlikeness: Int = 0 }
 
 Gap is Ordered
 
-// A gap, and the work that it took to measure.
-data Distance { gap: Gap, work: Int }
-
-fn argument_distance(expectation: Expectation, call: Call) -> Distance {
-  claim result.gap.misfits == wrong_arguments(expectation, call)
+// Only `misfits` can be relied on if this leaves the effort spent.
+fn gap_between(expectation: Expectation, call: Call, edit effort: Effort) -> Gap {
+  claim result.misfits == wrong_arguments(expectation, call)
 
   var gap = Gap { misfits: (expectation.arguments.size - call.arguments.size).abs() }
-  var work = work_per_look
+  effort.work += work_per_look
   for index, pattern in expectation.arguments {
     argument = call.arguments.get(index) else break
-    work += work_per_look
-    if patterns.fits(pattern, argument, edit work) { continue }
+    effort.work += work_per_look
+    if patterns.fits(pattern, argument, edit effort.work) { continue }
     gap.misfits += 1
-    gap.differences += differences.count(pattern, argument, edit work)
+    if effort.is_spent() { continue }
+    gap.differences += differences.list("", pattern, argument, edit effort).size
     gap.unlikeness -= shared_bytes(pattern, argument)
   }
 
-  Distance { gap, work }
+  gap
 }
 
 fn shared_bytes(pattern: Pattern<Value>, value: Value) -> Int {

@@ -1,5 +1,6 @@
 // Says where a value departs from what was expected.
 import diff
+import ./efforts { Effort, work_per_write }
 import ./patterns { Pattern }
 import ./values { Value }
 
@@ -9,161 +10,178 @@ const max_listed = 10
 // difference.
 const context_bytes = 40
 
-// Lining up two lists reads all that's in them, and the lists inside are then lined up again. This
-// much is enough for any one pair. Once it's used up, lists are compared by position.
-const max_aligned = 2 * values.max_weight
-
-// Writing out a path, an item or a byte of a message takes about as long as comparing this many
-// items.
-const work_per_write = 10
-
 // Returns the details for a failed check. The value mustn't fit the pattern.
 pub fn explain(pattern: Pattern<Value>, value: Value) -> List<Text> {
-  found = list("", pattern, value)
+  var effort = efforts.for_listing()
+  found = list("", pattern, value, edit effort)
   if found == [mismatch(pattern, value)] { return found }
   ["expected: {patterns.brief(pattern)}", "     got: {value.brief()}"] + found
 }
 
-// Returns a line for each of the first few differences, with paths that start from `root`.
-pub fn list(root: Str, pattern: Pattern<Value>, value: Value) -> List<Text> {
-  search(root, pattern, value).lines
-}
-
-// Returns how many lines `list` would, and adds what finding them took to `work`.
-pub fn count(pattern: Pattern<Value>, value: Value, edit work: Int) -> Int {
-  findings = search("", pattern, value)
-  work += findings.work
-  findings.lines.size
-}
-
-fn search(root: Str, pattern: Pattern<Value>, value: Value) -> Findings {
-  var findings = Findings {}
-  findings.against_pattern(root, pattern, value) catch Enough(_) {
+// Returns a line for each of the first few differences, with paths that start from `root`. Once the
+// effort is spent, lists are compared by position, which reads each item just once.
+pub fn list(root: Str, pattern: Pattern<Value>, value: Value, edit effort: Effort) -> List<Text> {
+  var findings = Findings { path: root, effort }
+  findings.against_pattern(pattern, value) catch Enough(_) {
     findings.lines.push("... and more differences")
   }
 
-  findings
+  effort = findings.effort
+  findings.lines
 }
 
-type Findings { lines: List<Text> = [], aligned: Int = 0, work: Int = 0 }
+// `path` leads to the part that's being compared.
+type Findings { path: Text, effort: Effort, lines: List<Text> = [] }
 
 // Ends the search once enough has been found.
 data Enough {}
 
-fn Findings.note(edit self, path: Str, message: Str) {
+fn Findings.note(edit self, message: Str) {
   if @lines.size == max_listed { fail Enough {} }
-  @work += work_per_write * message.size
-  @lines.push(if path.is_empty() { message } else { "{path}: {message}" })
+  @effort.work += work_per_write * message.size
+  @lines.push(if @path.is_empty() { message } else { "{@path}: {message}" })
 }
-
-fn Findings.missing(edit self, path: Str, wanted: Str) { @note(path, "missing, expected {wanted}") }
-
-fn Findings.extra(edit self, path: Str, value: Value) { @note(path, "unexpected {value.brief()}") }
 
 fn mismatch(pattern: Pattern<Value>, value: Value) -> Text {
   "expected {patterns.brief(pattern)}, got {value.brief()}"
 }
 
-fn field_path(path: Str, name: Str) -> Text {
-  label = values.shorten(values.field_label(name))
-  if values.is_word(name) { "{path}.{label}" } else { "{path}[{label}]" }
+// An item of a list, or a field of a record.
+type Place = item(Int) | field(Str)
+
+fn Place.label(self) -> Text {
+  match self {
+    :item(index) => "[{index}]"
+    :field(name) => {
+      label = values.shorten(values.field_label(values.start_of(name, values.brief_bytes)))
+      if values.is_word(name) { ".{label}" } else { "[{label}]" }
+    }
+  }
 }
 
 fn exactly(value: Value) -> Pattern<Value> { :compare(:equal, value) }
 
-fn Findings.against_pattern(edit self, path: Str, pattern: Pattern<Value>, value: Value) {
-  @work += work_per_write + path.size
-  if patterns.fits(pattern, value, edit @work) { return }
+// It goes into a list or a record without asking first whether that fits, since each level would
+// then read all that's below it again.
+fn Findings.against_pattern(edit self, pattern: Pattern<Value>, value: Value) {
   match (pattern, value) {
-    (:compare(:equal, :text(wanted)), :text(got)) => {
-      @work += min(wanted.value.size, got.value.size)
-      @note(path, text_difference(wanted.value, got.value))
-    }
-    (:compare(:equal, :list(wanted, wanted_bulk)), :list(got, got_bulk)) => {
-      weight = wanted_bulk.weight + got_bulk.weight
-      @work += work_per_write * weight
-      if @aligned + weight > max_aligned {
-        return @against_stretch(path, wanted.value, got.value, 0)
-      }
-
-      @aligned += weight
-      @align(path, wanted.value, got.value)
-    }
+    (:compare(:equal, :list(wanted, _)), :list(got, _)) => @align(wanted.value, got.value)
     (:compare(:equal, :record(wanted, _)), :record(got, _)) => {
-      fields = wanted.value.map((name, field) => (name, exactly(field)))
-      @against_fields(path, fields, false, got.value)
+      @against_fields(wanted.value.map((name, field) => (name, exactly(field))), false, got.value)
     }
-    (:list(wanted, is_open), :list(got, _)) => @against_items(path, wanted, is_open, got.value, 0)
-    (:record(wanted, is_open), :record(got, _)) => @against_fields(path, wanted, is_open, got.value)
-    else => @note(path, mismatch(pattern, value))
+    (:list(wanted, is_open), :list(got, _)) => @against_items(wanted, is_open, got.value)
+    (:record(wanted, is_open), :record(got, _)) => @against_fields(wanted, is_open, got.value)
+    _ if patterns.fits(pattern, value, edit @effort.work) => {}
+    (:compare(:equal, :text(wanted)), :text(got)) => {
+      @effort.work += min(wanted.value.size, got.value.size)
+      @note(text_difference(wanted.value, got.value))
+    }
+    else => @note(mismatch(pattern, value))
   }
+}
+
+// Compares what's wanted at a place with what was got there. Either may be absent.
+fn Findings.against_part(edit self, place: Place, wanted: Pattern<Value>?, got: Value?) {
+  // Most parts are plain values that fit, and need no path.
+  if wanted is some(pattern)
+      and got is some(value)
+      and value is not :list(_, _) | :record(_, _)
+      and patterns.fits(pattern, value, edit @effort.work) {
+    return
+  }
+
+  outer = @path.size
+  @path.add(place.label())
+  @effort.work += work_per_write
+  match (wanted, got) {
+    (some(pattern), some(value)) => @against_pattern(pattern, value)
+    (some(pattern), none) => @note("missing, expected {patterns.brief(pattern)}")
+    (none, some(value)) => @note("unexpected {value.brief()}")
+    (none, none) => {}
+  }
+
+  @path.truncate(outer)
 }
 
 fn Findings.against_fields(
   edit self,
-  path: Str,
   wanted: [(Text, Pattern<Value>)],
   is_open: Bool,
   got: Map<Text, Value>,
 ) {
-  for (name, _) in wanted { @work += work_per_write + name.size }
-  for (name, pattern) in wanted {
-    if got.get(name) is some(field) {
-      @against_pattern(field_path(path, name), pattern, field)
-    } else {
-      @missing(field_path(path, name), patterns.brief(pattern))
-    }
-  }
-
+  for (name, _) in wanted { @effort.work += work_per_write + name.size }
+  for (name, pattern) in wanted { @against_part(:field(name), pattern, got.get(name)) }
   if is_open { return }
   names = Set.of(wanted.map(((name, _)) => name))
   for name, field in got {
-    @work += work_per_write + name.size
-    if not names.has(name) { @extra(field_path(path, name), field) }
+    @effort.work += work_per_write + name.size
+    if not names.has(name) { @against_part(:field(name), none, field) }
   }
 }
 
-// Compares by position. `got` begins at the index `start` of its list.
-fn Findings.against_items(
-  edit self,
-  path: Str,
-  wanted: [Pattern<Value>],
-  is_open: Bool,
-  got: [Value],
-  start: Int,
-) {
+fn Findings.against_items(edit self, wanted: [Pattern<Value>], is_open: Bool, got: [Value]) {
   for index, pattern in wanted {
-    if got.get(index) is some(item) {
-      @against_pattern("{path}[{start + index}]", pattern, item)
-    } else {
-      @missing("{path}[{start + got.size}]", patterns.brief(pattern))
-    }
+    @against_part(:item(min(index, got.size)), pattern, got.get(index))
   }
 
   if is_open { return }
-  for index in wanted.size..got.size { @extra("{path}[{start + index}]", got[index]) }
+  for index in wanted.size..got.size { @against_part(:item(index), none, got[index]) }
+}
+
+// Compares by position. `got` begins at the index `start` of its list.
+fn Findings.against_stretch(edit self, wanted: [Value], got: [Value], start: Int) {
+  for index, item in wanted {
+    // Long lists are mostly of numbers, which are several times as quick to pass over here.
+    @effort.work += 1
+    if item is :number(a) and index < got.size and got[index] is :number(b) and a == b { continue }
+    @against_part(:item(start + min(index, got.size)), exactly(item), got.get(index))
+  }
+
+  for index in wanted.size..got.size { @against_part(:item(start + index), none, got[index]) }
 }
 
 // Lines up the items that two lists share, so that one insertion is one difference. The indexes
 // that it reports are those of the list that was got.
-fn Findings.align(edit self, path: Str, wanted: [Value], got: [Value]) {
+fn Findings.align(edit self, wanted: [Value], got: [Value]) {
+  if @effort.is_spent() { return @against_stretch(wanted, got, 0) }
+
+  // Passing over the ends that they share is much quicker than a diff.
+  shortest = min(wanted.size, got.size)
+  var head = 0, tail = 0
+  while head < shortest and wanted[head].equals(got[head], edit @effort.work) { head += 1 }
+  while head + tail < shortest
+      and wanted[wanted.size - 1 - tail].equals(got[got.size - 1 - tail], edit @effort.work) {
+    tail += 1
+  }
+
+  @align_middles(wanted[head..wanted.size - tail], got[head..got.size - tail], head)
+}
+
+fn Findings.align_middles(edit self, wanted: [Value], got: [Value], start: Int) {
+  if wanted.is_empty() or got.is_empty() or (wanted.size == 1 and got.size == 1) {
+    return @against_stretch(wanted, got, start)
+  }
+
+  weight = wanted.sum(item => item.weight()) + got.sum(item => item.weight())
+  @effort.work += work_per_write * weight
+  if @effort.is_spent() { return @against_stretch(wanted, got, start) }
   changes = diff.items(wanted.map(item => key_of(item)), got.map(item => key_of(item)))
 
   // Among repeated items, a diff may take one changed item for an insertion and a distant removal.
   edits = changes.count(change => change is not :same(_, _))
   if wanted.size == got.size and unequal_positions(wanted, got) <= edits {
-    return @against_stretch(path, wanted, got, 0)
+    return @against_stretch(wanted, got, start)
   }
 
   var wanted_from = 0, got_from = 0
   for change in changes {
     :same(wanted_at, got_at) = change else continue
-    @against_stretch(path, wanted[wanted_from..wanted_at], got[got_from..got_at], got_from)
+    @against_stretch(wanted[wanted_from..wanted_at], got[got_from..got_at], start + got_from)
     wanted_from = wanted_at + 1
     got_from = got_at + 1
   }
 
-  @against_stretch(path, wanted[wanted_from..], got[got_from..], got_from)
+  @against_stretch(wanted[wanted_from..], got[got_from..], start + got_from)
 }
 
 // Returns a text that two values share exactly when they're equal. Their source wouldn't do, since
@@ -201,10 +219,6 @@ fn unequal_positions(wanted: [Value], got: [Value]) -> Int {
   }
 
   count
-}
-
-fn Findings.against_stretch(edit self, path: Str, wanted: [Value], got: [Value], start: Int) {
-  @against_items(path, wanted.map(item => exactly(item)), false, got, start)
 }
 
 fn text_difference(wanted: Str, got: Str) -> Text {

@@ -12,19 +12,24 @@ fn Sample.value(self) -> Value {
   }
 }
 
+fn listed(root: Str, pattern: Pattern<Value>, value: Value) -> List<Text> {
+  var effort = efforts.for_listing()
+  list(root, pattern, value, edit effort)
+}
+
 test "two values have differences exactly when they're unequal" (a: Sample, b: Sample) {
-  expect list("", exactly(a.value()), b.value()).is_empty() == (a == b)
+  expect listed("", exactly(a.value()), b.value()).is_empty() == (a == b)
 }
 
 test "a difference is found however far into a long list it is" {
   var items = List.filled(5000, Value.number(0))
   wanted = values.of_list(items)
   items[4321] = :number(1)
-  expect list("x", exactly(wanted), values.of_list(items)) == ["x[4321]: expected 0, got 1"]
+  expect listed("x", exactly(wanted), values.of_list(items)) == ["x[4321]: expected 0, got 1"]
 }
 
 test "only the first few differences are listed" {
-  found = list("", exactly(values.of_list([])), values.of_list(List.filled(50, Value.nothing)))
+  found = listed("", exactly(values.of_list([])), values.of_list(List.filled(50, Value.nothing)))
   expect found[9..] == ["[9]: unexpected none", "... and more differences"]
 }
 
@@ -56,8 +61,16 @@ test "one insertion or removal is one difference, however the rest is written" (
   shorter = samples.map(sample => sample.value())
   var longer = shorter.map(item => reordered(item))
   longer.insert(Int(place) % (shorter.size + 1), extra.value())
-  added = list("", exactly(values.of_list(shorter)), values.of_list(longer))
+  added = listed("", exactly(values.of_list(shorter)), values.of_list(longer))
   expect added.size == 1 and added[0].contains("]: unexpected ")
-  removed = list("", exactly(values.of_list(longer)), values.of_list(shorter))
+  removed = listed("", exactly(values.of_list(longer)), values.of_list(shorter))
   expect removed.size == 1 and removed[0].contains("]: missing, ")
+}
+
+test "with no effort left, values still have differences exactly when they're unequal" (
+  a: Sample,
+  b: Sample,
+) {
+  var spent = Effort { limit: 0, work: 1 }
+  expect list("", exactly(a.value()), b.value(), edit spent).is_empty() == (a == b)
 }

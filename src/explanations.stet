@@ -1,6 +1,7 @@
 // Explains what went wrong between the calls that were made and those that were expected.
 import ./closest { Found }
 import ./differences
+import ./efforts { Effort }
 import ./outcomes { Outcome, Problem }
 import ./patterns
 import ./stand_ins { Call, Count, Expectation, Ledger }
@@ -10,7 +11,8 @@ const max_listed = 10
 // The ledger has to be as it was when it refused the call.
 pub fn surprise(ledger: Ledger, call: Call) -> Problem {
   summary = "surprising call: {describe_call(call)}"
-  found = closest.expectation_for(ledger.slots, call)
+  var searching = efforts.for_searches()
+  found = closest.expectation_for(ledger.slots, call, edit searching)
     else return Problem { summary, details: ["no call had been expected or allowed"] }
 
   heading = "closest expectation: {describe(ledger.slots[found.index].expectation)}"
@@ -31,7 +33,11 @@ fn objections(ledger: Ledger, index: Size, call: Call) -> List<Text> {
   slot = ledger.slots[index]
   expectation = slot.expectation
   if expectation.operation != call.operation { return ["nothing was expected of {call.operation}"] }
-  if not expectation.fits(call) { return argument_differences(expectation, call) }
+  if not expectation.fits(call) {
+    var listing = efforts.for_listing()
+    return argument_differences(expectation, call, edit listing)
+  }
+
   if expectation.is_ban() { return ["it forbids this call"] }
   if slot.is_full() {
     last = ledger.log.last_where(entry => entry.slot == index) else panic("it has taken a call")
@@ -51,6 +57,7 @@ fn objections(ledger: Ledger, index: Size, call: Call) -> List<Text> {
 pub fn outstanding(outcome: Outcome) -> List<Problem> {
   ledger = outcome.ledger
   var problems = List<Problem>()
+  var searching = efforts.for_searches(), listing = efforts.for_listing()
   for index, slot in ledger.slots {
     if not slot.is_owed() { continue }
     if problems.size == max_listed {
@@ -65,7 +72,8 @@ pub fn outstanding(outcome: Outcome) -> List<Problem> {
     // If the run stopped early, the call may just not have been reached.
     problems.push(
       if outcome.stop is none {
-        Problem { summary: "outstanding: {unmet}", details: near_miss(ledger, index) }
+        details = near_miss(ledger, index, edit searching, edit listing)
+        Problem { summary: "outstanding: {unmet}", details }
       } else {
         Problem { summary: "outstanding when it stopped: {unmet}" }
       }
@@ -76,13 +84,18 @@ pub fn outstanding(outcome: Outcome) -> List<Problem> {
 }
 
 // Finds the call that came closest to counting toward a slot, and says why it didn't.
-fn near_miss(ledger: Ledger, index: Size) -> List<Text> {
+fn near_miss(
+  ledger: Ledger,
+  index: Size,
+  edit searching: Effort,
+  edit listing: Effort,
+) -> List<Text> {
   slot = ledger.slots[index]
   expectation = slot.expectation
-  found = closest.call_for(ledger, index) else return []
+  found = closest.call_for(ledger, index, edit searching) else return []
   entry = ledger.log[found.index]
   reasons: List<Text> = if not expectation.fits(entry.call) {
-    argument_differences(expectation, entry.call)
+    argument_differences(expectation, entry.call, edit listing)
   } else if found.index < slot.since {
     ["it fits, but was made before this expectation was declared"]
   } else {
@@ -110,10 +123,11 @@ pub fn calls_taken(ledger: Ledger) -> List<Text> {
 }
 
 // The call has to be of the expectation's operation.
-fn argument_differences(expectation: Expectation, call: Call) -> List<Text> {
+fn argument_differences(expectation: Expectation, call: Call, edit effort: Effort) -> List<Text> {
   var lines = List<Text>()
   for index, pattern in expectation.arguments {
-    lines.append(differences.list(expectation.parameters[index], pattern, call.arguments[index]))
+    name = expectation.parameters[index]
+    lines.append(differences.list(name, pattern, call.arguments[index], edit effort))
   }
 
   lines
