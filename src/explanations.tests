@@ -109,3 +109,15 @@ test "long lists of expectations and calls are cut short" {
   expect calls_taken(outcome_of(setup).ledger)[..2]
     == ["... 1 earlier call", "Sms.send(1, 0) satisfied line 1"]
 }
+
+test "twelve differences are closer than forty" {
+  far = "expect Mail.send(1, range(100, 140))"
+  near = "expect Mail.send(1, range(0, 28) + range(200, 212))"
+  expect closest_line(far, near, "Mail.send(1, range(0, 40))") == "second"
+}
+
+test "a text that's more alike is closer inside a record too" {
+  far = `expect Mail.send(1, {cc: "bo@example.org"})`
+  near = `expect Mail.send(1, {cc: "ann@example.com"})`
+  expect closest_line(far, near, `Mail.send(1, {cc: "anne@example.com"})`) == "second"
+}
