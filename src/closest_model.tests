@@ -144,12 +144,16 @@ fn Script.add_taken(edit self, calls: [Sent]) {
 }
 
 fn Script.outcome(self, last_line: Str) -> Outcome {
+  closers = "}\n".repeat(@wishes[@wishes.size - 1].depth)
+  outcome_of("{@source}{last_line}\n{closers}")
+}
+
+fn outcome_of(scenario: Str) -> Outcome {
   services = """
     service Mail \{ send(to, body)\nsave(to, body) }
     service Sms \{ send(to, body)\nping(to) }
     """
-  closers = "}\n".repeat(@wishes[@wishes.size - 1].depth)
-  program = parser.parse("{@source}{last_line}\n{closers}{services}")
+  program = parser.parse("{scenario}{services}")
   var found = List<Outcome>()
   runs.visit_selected(
     program,
@@ -220,4 +224,47 @@ test "an outstanding expectation names the closest call that went elsewhere" (
       expect details.is_empty()
     }
   }
+}
+
+// Ways to hold some texts in one argument.
+table Holder | opener: Str       | closer: Str {
+  list       | "["               | "]"
+  open_list  | "["               | ", ..]"
+  record     | "\{"              | "}"
+  nested     | "\{inner: [1, \{" | "}]}"
+}
+
+// Holds 30 texts. The first few have a mark in place of some of their eight letters.
+data Marked { texts: MarkedTexts, letters: MarkedLetters }
+
+type MarkedTexts = Int where 1 <= it <= 30
+type MarkedLetters = Int where 1 <= it <= 8
+type Candidates = List<Marked> where 2 <= it.size <= 4
+
+fn held(holder: Holder, marked: Int, letters: Int) -> Text {
+  parts = List.filled_by(30, index => {
+    name = if holder is :record | :nested { "n{index}: " } else { "" }
+    marks = if index < marked { letters } else { 0 }
+    "{name}\"{"x".repeat(8 - marks)}{"?".repeat(marks)}{index}\""
+  })
+
+  "{holder.opener}{parts.join(", ")}{holder.closer}"
+}
+
+test "the closest has the fewest differences and then the most alike texts, wherever they are" (
+  holder: Holder,
+  drawn: Candidates,
+  is_tied: Bool,
+) {
+  candidates =
+    drawn.map(each => if is_tied { Marked { ..each, texts: drawn[0].texts } } else { each })
+  var source = "scenario \"s\" \{ "
+  for each in candidates {
+    source.add("expect Sms.ping({held(holder, each.texts, each.letters)})\n")
+  }
+
+  call = "Sms.ping({held(holder, 0, 0).replace(", ..", "")})"
+  details = outcome_of("{source}{call}\n}\n").stop?.problem.details else []
+  closest = candidates.find_min_by(each => (each.texts, each.letters)) else panic("there are two")
+  expect details[0].ends_with("(line {closest + 1})")
 }
