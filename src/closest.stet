@@ -4,9 +4,8 @@ part closest_rules
 
 import ./differences
 import ./efforts { Effort }
-import ./patterns { Pattern }
+import ./patterns
 import ./stand_ins { Call, Expectation, Ledger, Slot }
-import ./values { Value }
 
 // What it costs to look at a candidate or at one of its arguments, apart from what's in them.
 const work_per_look = 10
@@ -180,14 +179,10 @@ fn gap_between(expectation: Expectation, call: Call, edit effort: Effort) -> Gap
     if patterns.fits(pattern, argument, edit effort.work) { continue }
     gap.misfits += 1
     if effort.is_spent() { continue }
-    gap.differences += differences.list("", pattern, argument, edit effort).size
-    gap.unlikeness -= shared_bytes(pattern, argument)
+    extent = differences.measure(pattern, argument, edit effort)
+    gap.differences += extent.count
+    gap.unlikeness -= extent.shared_bytes
   }
 
   gap
-}
-
-fn shared_bytes(pattern: Pattern<Value>, value: Value) -> Int {
-  (:compare(:equal, :text(wanted)), :text(got)) = (pattern, value) else return 0
-  wanted.value.common_prefix(got.value).size + wanted.value.common_suffix(got.value).size
 }

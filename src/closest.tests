@@ -1,5 +1,7 @@
 import ./meter { Meter }
+import ./patterns { Pattern }
 import ./stand_ins { Count }
+import ./values { Value }
 
 fn expecting(operation: Str, argument: Pattern<Value>, least: Size = 1) -> Expectation {
   count = Count { least, most: none }

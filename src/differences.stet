@@ -21,7 +21,7 @@ pub fn explain(pattern: Pattern<Value>, value: Value) -> List<Text> {
 // Returns a line for each of the first few differences, with paths that start from `root`. Once the
 // effort is spent, lists are compared by position, which reads each item just once.
 pub fn list(root: Str, pattern: Pattern<Value>, value: Value, edit effort: Effort) -> List<Text> {
-  var findings = Findings { path: root, effort }
+  var findings = Findings { is_listing: true, path: root, effort }
   findings.against_pattern(pattern, value) catch Enough(_) {
     findings.lines.push("... and more differences")
   }
@@ -30,15 +30,40 @@ pub fn list(root: Str, pattern: Pattern<Value>, value: Value, edit effort: Effor
   findings.lines
 }
 
-// `path` leads to the part that's being compared.
-type Findings { path: Text, effort: Effort, lines: List<Text> = [] }
+// How many differences there are, and how many bytes the unequal texts share at their ends.
+pub data Extent { count: Int = 0, shared_bytes: Int = 0 }
+
+// Takes in all the differences, however few a report would list. It stops short if the effort is
+// spent.
+pub fn measure(pattern: Pattern<Value>, value: Value, edit effort: Effort) -> Extent {
+  var findings = Findings { is_listing: false, path: "", effort }
+  findings.against_pattern(pattern, value) catch Enough(_) {}
+  effort = findings.effort
+  findings.extent
+}
+
+type Findings {
+  // If it's false, the differences are only measured.
+  is_listing: Bool,
+  // Leads to the part that's being compared.
+  path: Text,
+  effort: Effort,
+  extent: Extent = Extent {},
+  lines: List<Text> = [],
+}
 
 // Ends the search once enough has been found.
 data Enough {}
 
-fn Findings.note(edit self, message: Str) {
+fn Findings.note(edit self, describe: fn() -> Text) {
+  @extent.count += 1
+  if not @is_listing {
+    if @effort.is_spent() { fail Enough {} }
+    return
+  }
+
   if @lines.size == max_listed { fail Enough {} }
-  @effort.work += work_per_write * message.size
+  message = describe()
   @lines.push(if @path.is_empty() { message } else { "{@path}: {message}" })
 }
 
@@ -73,10 +98,13 @@ fn Findings.against_pattern(edit self, pattern: Pattern<Value>, value: Value) {
     (:record(wanted, is_open), :record(got, _)) => @against_fields(wanted, is_open, got.value)
     _ if patterns.fits(pattern, value, edit @effort.work) => {}
     (:compare(:equal, :text(wanted)), :text(got)) => {
-      @effort.work += min(wanted.value.size, got.value.size)
-      @note(text_difference(wanted.value, got.value))
+      shared =
+        wanted.value.common_prefix(got.value).size + wanted.value.common_suffix(got.value).size
+      @extent.shared_bytes += shared
+      @effort.work += shared
+      @note(() => text_difference(wanted.value, got.value))
     }
-    else => @note(mismatch(pattern, value))
+    else => @note(() => mismatch(pattern, value))
   }
 }
 
@@ -91,12 +119,12 @@ fn Findings.against_part(edit self, place: Place, wanted: Pattern<Value>?, got: 
   }
 
   outer = @path.size
-  @path.add(place.label())
+  if @is_listing { @path.add(place.label()) }
   @effort.work += work_per_write
   match (wanted, got) {
     (some(pattern), some(value)) => @against_pattern(pattern, value)
-    (some(pattern), none) => @note("missing, expected {patterns.brief(pattern)}")
-    (none, some(value)) => @note("unexpected {value.brief()}")
+    (some(pattern), none) => @note(() => "missing, expected {patterns.brief(pattern)}")
+    (none, some(value)) => @note(() => "unexpected {value.brief()}")
     (none, none) => {}
   }
 

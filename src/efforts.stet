@@ -3,8 +3,8 @@
 // so that their limits can't add up.
 import ./values
 
-// Writing out a path, an item or a byte of a message takes about as long as comparing this many
-// items.
+// Going into a part, or writing out an item to line it up, takes about as long as comparing this
+// many items.
 pub const work_per_write = 10
 
 // Both are in items and bytes.
