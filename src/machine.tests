@@ -486,3 +486,7 @@ test "lists of records are lined up whatever the order of their fields" {
   expect differences_in(got + ` == [{name: "a", id: 1}, {name: "b", id: 2}]`)
     == [`[0]: unexpected {id: 0, name: "z"}`]
 }
+
+test "the lowest number can be written" {
+  expect checked("-9223372036854775807 - 1 == -9223372036854775808") == "pass"
+}
