@@ -490,3 +490,8 @@ test "lists of records are lined up whatever the order of their fields" {
 test "the lowest number can be written" {
   expect checked("-9223372036854775807 - 1 == -9223372036854775808") == "pass"
 }
+
+test "any number reads back as a report shows it" (number: Int) {
+  shown = Value.number(each(number, Int.min_value(), Int.max_value())).source()
+  expect value_of(shown) == shown
+}
