@@ -77,7 +77,7 @@ fn eat_operator(edit input: Reader, choices: [Arithmetic]) -> Arithmetic? {
 fn operand(edit input: Reader) -> Expression {
   max_depth max_source_nesting
 
-  if input.eat("-") {
+  if not input.sees_number() and input.eat("-") {
     return :arithmetic(:literal(:number(0)), [(:subtract, operand(edit input))])
   }
 
@@ -96,11 +96,7 @@ fn operand(edit input: Reader) -> Expression {
 }
 
 fn primary(edit input: Reader) -> Expression {
-  if input.peek().kind is :number(number) {
-    input.advance()
-    return :literal(:number(number))
-  }
-
+  if input.sees_number() { return :literal(:number(input.number())) }
   if input.eat_text() is some(text) { return :literal(values.of_text(text)) }
   if input.eat("true") { return :literal(:bool(true)) }
   if input.eat("false") { return :literal(:bool(false)) }

@@ -29,6 +29,7 @@ fn value_of(source: Str) -> Text {
 
 test value_of {
   "1 + 2 * 3 - 4"                    => "3"
+  "1_0 -3 - -2"                      => "9"
   "10 - 3 - 2"                       => "5"
   "-(1 + 2) * 3 % 5"                 => "-4"
   "1 +\n2\n+ 3"                      => "6"

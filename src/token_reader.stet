@@ -67,6 +67,21 @@ pub fn Reader.eat_text(edit self) -> Text? {
   text
 }
 
+pub fn Reader.sees_number(self) -> Bool {
+  @peek(if @sees("-") { 1 } else { 0 }).kind is :number
+}
+
+// Reads the sign with the digits, since the lowest number's digits don't fit without it.
+pub fn Reader.number(edit self) -> Int {
+  sign = if @eat("-") { "-" } else { "" }
+  written = "{sign}{@peek().spelling}"
+  number = written.replace("_", "").to_int()
+    else fail @error("`{written}` isn't a number that fits in 64 bits")
+
+  @advance()
+  number
+}
+
 // Call this before each item of a list. It reads the comma, or the end of the list and returns
 // false.
 pub fn Reader.has_item(edit self, is_first: Bool, closer: Str) -> Bool {

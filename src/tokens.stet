@@ -8,7 +8,7 @@ pub data Position { line: Int, column: Int }
 // A mistake in a file, which is found before any of it runs.
 pub data SourceError { at: Position, message: Text }
 
-pub type Kind = word | symbol | number(Int) | text(Text) | end
+pub type Kind = word | symbol | number | text(Text) | end
 
 pub data Token { kind: Kind, spelling: Text, at: Position, starts_line: Bool, follows_space: Bool }
 
@@ -93,10 +93,7 @@ fn read_token(edit input: scan.Scanner, at: Position) -> Kind {
     fail SourceError { at, message: "numbers are whole, so count in a smaller unit, such as cents" }
   }
 
-  number = word.replace("_", "").to_int()
-    else fail SourceError { at, message: "`{word}` isn't a number that fits in 64 bits" }
-
-  :number(number)
+  :number
 }
 
 const quote_or_escape = ascii_set("\"\\")
