@@ -138,7 +138,7 @@ give the same result on every machine.
 
 - A run may take 10,000,000 steps, or as many as `--max-steps` says. A step is a statement, an
   expression, or ten items or bytes that are copied or compared. That also bounds a run's memory,
-  though code that hoards huge lists can reach about 4 GB at the default.
+  though code that hoards lists or records can reach about 6.5 GB at the default.
 - Every comparison counts, including those that `sorted` makes, and those between a call and each
   pattern that it's tried on. A test for equality counts only as far as the first difference. A call
   also counts its arguments, and one item for each expectation so far. A name of over 100 bytes

@@ -9,9 +9,17 @@
   would take it, since a surprising failure does less harm than a surprising pass.
 - **What about code that never ends?** The spec gives no limits, but one runaway scenario would take
   the results of all the others with it. So each run has limits, which count work and not time.
-- **May a report settle for an expectation that isn't the closest?** Only when comparing them all
-  would take more work than a whole run may do by default, and then it says so. Otherwise one
-  failure's report could hold up the other results for hours. The verdict is the same either way.
+- **May a report settle for an expectation that isn't the closest?** Only when the report's
+  searches together would take more work than a whole run may do by default, and then it says so.
+  Otherwise one report could hold up the other results for hours. The verdict is the same either way.
+- **Should a run's memory have a limit of its own?** Only the step limit bounds it, so a run that
+  hoards values can take about 6.5 GB. A machine that runs out would lose the later scenarios'
+  results too. A limit on all that a run builds would prevent that, but would also stop some long
+  runs that hold little at a time.
+- **Should a linked folder be searched?** A link to a folder, inside one that's being searched, is
+  skipped without a word, so its scenarios don't run and the command can still exit with 0. Naming
+  the link on the command line runs them. The alternative is to report it and exit with 2, as for a
+  linked file that leads outside, but then any stray link would fail the command.
 
 ## Rules that must always hold
 1. A scenario gives the same result alone as it does in the full run.
@@ -28,15 +36,15 @@
 ## Other rules
 LANGUAGE.md has the rules of the language itself.
 - Files run in the order given, a folder's by name, and runs in the order written. A folder's hidden
-  files and folders are skipped.
+  files and folders are skipped, and so are links to folders.
 - Errors in files go to standard error. Only a file's first syntax error is shown, but all of its
   wrong names are. Either stops the whole file, even if `--line` or `--only` selects another part.
 - A scenario with no checks and no expectations passes, if it makes no call and raises nothing.
 - `--line` needs a single file. Several lines narrow the selection, and so does adding `--only`.
 - The closest expectation is a `never` that fits. Otherwise it's of the call's operation, or failing
   that, of one with the same service or name. Among those, a `never` comes last. Then it's chosen by
-  the fewest wrong arguments, the fewest differences inside them, the most alike texts, which is still
-  owed, which has room, the innermost scenario, and the first declared.
+  the fewest wrong arguments, the fewest differences inside them, the most alike texts at any depth,
+  which is still owed, which has room, the innermost scenario, and the first declared.
 - The closest call to an outstanding expectation is one of its operation that went elsewhere. It's
   chosen by its arguments in the same way, then by being made after the declaration, then the first.
 - One report's searches stop after about 100,000,000 items and bytes in all, whatever `--max-steps`

@@ -95,16 +95,20 @@ These are proved too:
   the search says that it was cut short.
 - The closest call to an outstanding expectation is one of that operation that went elsewhere, and
   has the fewest wrong arguments, with the same exception. There's one whenever there was such a call.
+- Neither search is cut short until the work that it has counted is over the report's limit.
 - The exit code is 0 exactly when the totals have a pass, no failure and no bad file.
 
 The compiler checks that a run can't reach a file, the clock or anything else outside, or change
-what another run reads. The limits on steps, sizes and nesting are checked as a run goes.
+what another run reads. Runs do share the machine's memory (see [Limits](LANGUAGE.md#limits)). The
+limits on steps, sizes and nesting are checked as a run goes.
 
 The rest is only tested:
 - On generated files, against plain models: that each scenario runs once for each row and reports
   the same alone as in the full run; that a file's patterns, expectations and replies reach the
-  ledger as written, and its verdicts reach the totals; and how ties for the closest are broken.
+  ledger as written, and its verdicts reach the totals; that a check passes only if it reads as
+  true; and how ties for the closest are broken.
 - That the step limit bounds a run's work. Tests check what each kind of operation costs, and
   test/work.sh times the built program on files that do as much as they can in each step.
-- On chosen cases: that a search for the closest is cut short only when it's very large, and the rest
-  of parsing, evaluation and the reports.
+- That a report counts its work fairly. test/reports.sh times reports on very large values, and
+  test/work.sh checks that a search among 2,000 documents is still complete.
+- On chosen cases: the rest of parsing, evaluation and the reports.
