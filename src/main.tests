@@ -1,5 +1,6 @@
 // These tests run the real main on a simulated machine.
-import server/scenarios { CommandResult, run_command, start_command, write_file }
+import file_details
+import server/scenarios { CommandResult, main_host, run_command, start_command, write_file }
 
 const passing = `scenario "fine" { check 1 + 1 == 2 }`
 
@@ -171,6 +172,24 @@ test "a folder's .scn files are run in order of name, apart from hidden ones" wi
     expect ran.exit_code == 1 and ran.stderr == "" and ran.stdout.starts_with("pass  a\nFAIL  b\n")
     expect ran.stdout.ends_with("rerun: scenario specs/b.scn --line 1\n\n1 passed, 1 failed\n")
     expect run_command("specs --line 1").exit_code == 2
+  })
+}
+
+fn make_link(target: Path, at: Path) {
+  main_host().run_function(() => file_details.make_symlink(target, at))
+}
+
+test "a link to a folder is reported, and the rest still run" with scenarios {
+  with_tool(() => {
+    write_file("specs/a.scn", passing)
+    write_file("specs/c.scn", passing)
+    write_file("billing/b.scn", `scenario "b" { check false }`)
+    make_link("../billing", "specs/billing")
+    expect run_command(each("specs", "specs/")) == CommandResult {
+      exit_code: 2,
+      stdout: "pass  fine\npass  fine\n2 passed, 0 failed, 1 file couldn't be run\n",
+      stderr: "scenario: \"specs/billing\": a link isn't searched unless it's named\n",
+    }
   })
 }
 
