@@ -193,6 +193,92 @@ test "a link to a folder is reported, and the rest still run" with scenarios {
   })
 }
 
+// What a link may lead to. Each link is two folders down, and `via_…` are links themselves.
+table Target    | is_file: Bool | is_folder: Bool {
+  file          | true          | false
+  via_file      | true          | false
+  folder        | false         | true
+  via_folder    | false         | true
+  outer_folder  | false         | true
+  nothing       | false         | false
+  endless_chain | false         | false
+}
+
+fn Target.path(self) -> Path {
+  match self {
+    :file => "../notes.txt"
+    :via_file => "../.to_file"
+    :folder => "../more"
+    :via_folder => "../.to_folder"
+    :outer_folder => "../../billing"
+    :nothing => "../gone"
+    :endless_chain => "../.loop"
+  }
+}
+
+table Spot      | start: Str       | end: Str | is_hidden: Bool {
+  plain         | "specs/in/x"     | ""       | false
+  dotted        | "specs/in/x"     | ".d"     | false
+  scn           | "specs/in/x"     | ".scn"   | false
+  hidden        | "specs/in/.x"    | ""       | true
+  hidden_scn    | "specs/in/.x"    | ".scn"   | true
+  hidden_folder | "specs/.cache/x" | ""       | true
+}
+
+// Whether a link is on the command line too, and how it's spelled there.
+type Mention = unnamed | same_path | with_slash | other_path
+
+data Link { spot: Spot, target: Target, mention: Mention }
+
+type Links = List<Link> where it.size <= 4
+
+fn make_places_to_link() {
+  for name in ["specs/a.scn", "specs/notes.txt", "specs/more/b.scn", "billing/c.scn"] {
+    write_file(name, passing)
+  }
+
+  write_file("specs/in/.keep", "")
+  write_file("specs/.cache/.keep", "")
+  make_link("notes.txt", "specs/.to_file")
+  make_link("more", "specs/.to_folder")
+  make_link(".loop", "specs/.loop")
+}
+
+test "a link is run, reported, hidden or known to be a plain file" (links: Links, is_first: Bool)
+    with scenarios {
+  with_tool(() => {
+    make_places_to_link()
+    var operands = "", reports = List<Text>(), passed = 2, bad = 0
+    for index, link in links {
+      file_name = "{link.spot.start}{index}{link.spot.end}"
+      here: Path = "."
+      make_link(link.target.path(), here.inside(file_name) else panic("it's a plain path"))
+
+      if link.mention is not :unnamed {
+        opener = if link.mention is :other_path { "./" } else { "" }
+        closer = if link.mention is :with_slash { "/" } else { "" }
+        operands.add(" {opener}{file_name}{closer} ")
+        does_run = link.target.is_folder or (link.target.is_file and closer == "")
+        if does_run { passed += 1 } else { bad += 1 }
+      }
+
+      if link.spot.is_hidden { continue }
+      if link.spot is :scn {
+        if link.target.is_file { passed += 1 } else { bad += 1 }
+      } else if not link.target.is_file and link.mention is :unnamed | :other_path {
+        reports.push("scenario: \"{file_name}\": a link isn't searched unless it's named")
+        bad += 1
+      }
+    }
+
+    ran = run_command(if is_first { "-q specs {operands}" } else { "-q {operands} specs/" })
+    expect ran.stderr.lines().filter(line => line.contains("a link")).join("\n")
+      == reports.join("\n")
+    expect ran.stdout == "{Tally { passed, bad_files: bad }.summary()}\n"
+    expect ran.exit_code == if bad > 0 { 2 } else { 0 }
+  })
+}
+
 // Ways for a scenario's setup to leave something behind, if runs weren't kept apart.
 table Setup   | source: Str                                      | is_fatal: Bool {
   plain       | "check true"                                     | false
