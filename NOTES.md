@@ -16,10 +16,6 @@
   hoards values can take about 6.5 GB. A machine that runs out would lose the later scenarios'
   results too. A limit on all that a run builds would prevent that, but would also stop some long
   runs that hold little at a time.
-- **Should a linked folder be searched?** A link to a folder, inside one that's being searched, is
-  skipped without a word, so its scenarios don't run and the command can still exit with 0. Naming
-  the link on the command line runs them. The alternative is to report it and exit with 2, as for a
-  linked file that leads outside, but then any stray link would fail the command.
 
 ## Rules that must always hold
 1. A scenario gives the same result alone as it does in the full run.
@@ -32,11 +28,18 @@
 7. A call gets the next reply of the expectation that it satisfies.
 8. No run can hold up the others without end. All of its work counts toward its step limit, and the
    work of its report is bounded too.
+9. The command never exits with 0 after passing over a link that could hold scenarios, unless the
+   link is hidden or was run by name.
 
 ## Other rules
 LANGUAGE.md has the rules of the language itself.
 - Files run in the order given, a folder's by name, and runs in the order written. A folder's hidden
-  files and folders are skipped, and so are links to folders.
+  files, folders and links are skipped.
+- In a searched folder, a link named *.scn is read as a file, and is refused if it leads outside.
+  Any other link is reported, and counts as a file that couldn't be run, unless it's known to lead to
+  a plain file or is on the command line too. Nothing is known of one that leads outside the folder.
+  On the command line it needs the same path, with or without a closing slash, so `scenario .` has
+  to be given `./billing`, and not `billing`.
 - Errors in files go to standard error. Only a file's first syntax error is shown, but all of its
   wrong names are. Either stops the whole file, even if `--line` or `--only` selects another part.
 - A scenario with no checks and no expectations passes, if it makes no call and raises nothing.

@@ -65,6 +65,11 @@ Build it with `stet release -o out/scenario`, and put out/ on your PATH.
 It exits with 0 if every run passed, and 1 if any failed. It exits with 2 for a wrong option, for a
 file that couldn't be read or understood (the others still run), or if there was nothing to run.
 
+A search doesn't follow a link to a folder. It reports the link, which counts as a file that couldn't
+be run. To run what's there, name the link too, as in `scenario specs specs/billing`. If the link
+leads outside the folder, the report comes after a line from Stet's runtime, whose advice about
+package.stet you can ignore.
+
 ## Which expectation a call satisfies
 If the call fits an expectation of zero calls, such as a `never`, it fails. Otherwise, of the
 expectations that fit it, have room for another call and aren't out of turn in their sequence, it
@@ -107,6 +112,8 @@ The rest is only tested:
   the same alone as in the full run; that a file's patterns, expectations and replies reach the
   ledger as written, and its verdicts reach the totals; that a check passes only if it reads as
   true; and how ties for the closest are broken.
+- That no link which could hold scenarios is passed over in silence, on generated folders and, in
+  test/links.sh, on real ones.
 - That the step limit bounds a run's work. Tests check what each kind of operation costs, and
   test/work.sh times the built program on files that do as much as they can in each step.
 - That a report counts its work fairly. test/reports.sh times reports on very large values, and

@@ -10,6 +10,7 @@ import ./report { SourceFile }
 import ./runs
 import ./syntax { Program }
 import ./tally { Tally }
+import ./values
 
 const default_max_steps = 10_000_000
 
@@ -55,6 +56,10 @@ fn Options.rerun_command(self) -> Text {
   if @max_steps == default_max_steps { "scenario" } else { "scenario --max-steps {@max_steps}" }
 }
 
+fn Options.has_operand(self, name: Str) -> Bool {
+  @files.any(operand => operand.text().trim_suffix("/") == name)
+}
+
 // Prints the file's errors and returns none, if it has any.
 fn load(file: SourceFile, source: Str) -> Program? {
   program = parser.parse(source) catch error {
@@ -86,10 +91,22 @@ fn run_operand(operand: cli.File, options: Options, edit tally: Tally) {
     on_failure: (_, error) => unreadable(error, edit tally),
   )
   for entry in entries {
-    if entry.name.ends_with(".scn") and not is_hidden(entry.name) and entry.stat.kind != :folder {
-      run_file(entry.path, "{operand.text().trim_suffix("/")}/{entry.name}", options, edit tally)
+    if is_hidden(entry.name) or entry.stat.kind == :folder { continue }
+    name = "{operand.text().trim_suffix("/")}/{entry.name}"
+    if name.ends_with(".scn") {
+      run_file(entry.path, name, options, edit tally)
+    } else if entry.stat.kind == :link
+        and not (options.has_operand(name) or is_known_file(entry.path)) {
+      io.print_error("scenario: {values.quote(name)}: a link isn't searched unless it's named")
+      tally.bad_files += 1
     }
   }
+}
+
+// The program's limits hide what's outside the folder, so a link that leads there could be
+// anything.
+fn is_known_file(link: Path) -> Bool {
+  (io.stat(link)?.kind == :file) catch _ { false }
 }
 
 fn is_hidden(name: Str) -> Bool { name.starts_with(".") or name.contains("/.") }
