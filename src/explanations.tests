@@ -70,6 +70,17 @@ test "each kind of surprise has its reason" {
   )[1] == "  too late: its sequence has moved on to Mail.quit() once (line 2)"
 }
 
+test "a `never` that's fitted, of another operation or beside an allowance has the usual reason" {
+  ban = `expect Mail.send("boss@x.org", any) never`
+  heading = `closest expectation: Mail.send("boss@x.org", any) never (line 1)`
+  expect surprise_in(ban + `; Mail.send("boss@x.org", "hi")`) == [heading, "  it forbids this call"]
+  expect surprise_in(ban + `; Mail.quit()`) == [heading, "  nothing was expected of Mail.quit"]
+  expect surprise_in(ban + `; allow Mail.send("bob@x.org", any); Mail.send("ann@x.org", "hi")`) == [
+    `closest expectation: Mail.send("bob@x.org", any) any number of times (line 2)`,
+    `  to: expected "bob@x.org", got "ann@x.org"`,
+  ]
+}
+
 test describe_count {
   Count { least: 0, most: none } => "any number of times"
   Count { least: 2, most: none } => "at least twice"

@@ -137,6 +137,45 @@ test "unmet expectations are explained" with scenarios {
   })
 }
 
+test "a `never` isn't explained as if it wanted the call" with scenarios {
+  source = `
+    service Mail {
+      send(to, message)
+      queue(to)
+    }
+    scenario "spares the boss" {
+      expect Mail.send("boss@x.org", any) never
+      Mail.send("ann@x.org", "hi")
+    }
+    scenario "by a count" {
+      expect Mail.send("boss@x.org", "hi") at most 0
+      Mail.send("ann@x.org", "bye")
+    }
+    `
+  stdout = `
+    FAIL  spares the boss
+          surprising call: Mail.send("ann@x.org", "hi")
+            closest expectation: Mail.send("boss@x.org", any) never (line 6)
+              it doesn't forbid this call, but nothing allows it
+            at n.scn:7: Mail.send("ann@x.org", "hi")
+          rerun: scenario n.scn --line 5
+
+    FAIL  by a count
+          surprising call: Mail.send("ann@x.org", "bye")
+            closest expectation: Mail.send("boss@x.org", "hi") never (line 10)
+              it doesn't forbid this call, but nothing allows it
+            at n.scn:11: Mail.send("ann@x.org", "bye")
+          rerun: scenario n.scn --line 9
+
+    0 passed, 2 failed
+
+    `
+  with_tool(() => {
+    write_file("n.scn", source)
+    expect run_command("n.scn") == CommandResult { exit_code: 1, stdout }
+  })
+}
+
 test "runs are selected by line or by title" with scenarios {
   with_tool(() => {
     alone = CommandResult { stdout: "pass  a bill > for three\n1 passed, 0 failed\n" }
