@@ -191,6 +191,8 @@ test "a surprise names the closest expectation, and a true reason" (
     expect details[1].starts_with("  nothing was expected of ")
   } else if wish.fits(sent) {
     expect details[1].starts_with(if wish.is_ban() { "  it forbids" } else { "  one too many" })
+  } else if wish.is_ban() {
+    expect details[1..] == ["  it doesn't forbid this call, but nothing allows it"]
   } else {
     expect details[1..].count(line => line.contains(": expected ")) == details.size - 1
     expect details.size - 1 == distance(wish.declared, sent).1

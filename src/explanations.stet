@@ -90,6 +90,8 @@ fn near_miss(
   edit searching: Effort,
   edit listing: Effort,
 ) -> List<Text> {
+  proved require index < ledger.slots.size and ledger.slots[index].is_owed()
+
   slot = ledger.slots[index]
   expectation = slot.expectation
   found = closest.call_for(ledger, index, edit searching) else return []
@@ -124,6 +126,10 @@ pub fn calls_taken(ledger: Ledger) -> List<Text> {
 
 // The call has to be of the expectation's operation.
 fn argument_differences(expectation: Expectation, call: Call, edit effort: Effort) -> List<Text> {
+  // These tell the reader how to make the call fit, so they're never about an expectation of zero
+  // calls.
+  proved require expectation.count.most != 0
+
   var lines = List<Text>()
   for index, pattern in expectation.arguments {
     name = expectation.parameters[index]
