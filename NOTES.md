@@ -30,6 +30,7 @@
    work of its report is bounded too.
 9. The command never exits with 0 after passing over a link that could hold scenarios, unless the
    link is hidden or was run by name.
+10. No explanation says that a call should have fitted an expectation of zero calls.
 
 ## Other rules
 LANGUAGE.md has the rules of the language itself.
@@ -48,6 +49,8 @@ LANGUAGE.md has the rules of the language itself.
   that, of one with the same service or name. Among those, a `never` comes last. Then it's chosen by
   the fewest wrong arguments, the fewest differences inside them, the most alike texts at any depth,
   which is still owed, which has room, the innermost scenario, and the first declared.
+- If the closest is a `never` of the call's operation that doesn't fit, its only explanation is
+  `it doesn't forbid this call, but nothing allows it`. Any count of zero is a `never`.
 - The closest call to an outstanding expectation is one of its operation that went elsewhere. It's
   chosen by its arguments in the same way, then by being made after the declaration, then the first.
 - One report's searches stop after about 100,000,000 items and bytes in all, whatever `--max-steps`

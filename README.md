@@ -101,6 +101,8 @@ These are proved too:
 - The closest call to an outstanding expectation is one of that operation that went elsewhere, and
   has the fewest wrong arguments, with the same exception. There's one whenever there was such a call.
 - Neither search is cut short until the work that it has counted is over the report's limit.
+- The function that lists how a call's arguments differ is never given an expectation of zero calls.
+  What a report says of one instead is only tested.
 - The exit code is 0 exactly when the totals have a pass, no failure and no bad file.
 
 The compiler checks that a run can't reach a file, the clock or anything else outside, or change

@@ -34,6 +34,10 @@ fn objections(ledger: Ledger, index: Size, call: Call) -> List<Text> {
   expectation = slot.expectation
   if expectation.operation != call.operation { return ["nothing was expected of {call.operation}"] }
   if not expectation.fits(call) {
+    if expectation.is_ban() {
+      return ["it doesn't forbid this call, but nothing allows it"]
+    }
+
     var listing = efforts.for_listing()
     return argument_differences(expectation, call, edit listing)
   }
