@@ -132,3 +132,33 @@ test "a text that's more alike is closer inside a record too" {
   near = `expect Mail.send(1, {cc: "ann@example.com"})`
   expect closest_line(far, near, `Mail.send(1, {cc: "anne@example.com"})`) == "second"
 }
+
+fn reasons_for(check: Str) -> List<Text> {
+  outcome_of("check {check}").stop?.problem.details else []
+}
+
+test "one item more or fewer than a list pattern is one difference" {
+  ids = `[{id: 1, ..}, {id: 2, ..}, {id: 3, ..}]`
+  expect reasons_for(`[{id: 0}, {id: 1}, {id: 2}, {id: 3}] matches ` + ids) == [
+    "expected: {ids}",
+    `     got: [{id: 0}, {id: 1}, {id: 2}, {id: 3}]`,
+    `[0]: unexpected {id: 0}`,
+  ]
+  expect reasons_for(`{tags: ["a", "c", 7]} matches {tags: ["a", contains "b", "c", > 5]}`)[2..]
+    == [`.tags[1]: missing, expected contains "b"`]
+}
+
+test "one item more counts as one difference in choosing the closest" {
+  setup = "allow Sms.send([0, 1, 8, 9, > 3], 0); allow Sms.send([1, 2, 3, > 3], 0)"
+  expect surprise_in("{setup}; Sms.send([0, 1, 2, 3, 4], 0)") == [
+    "closest expectation: Sms.send([1, 2, 3, > 3], 0) any number of times (line 2)",
+    "  to[0]: unexpected 0",
+  ]
+}
+
+test "a list pattern that's open, or whose other items don't all fit, is compared by position" {
+  expect reasons_for("[0, 1, 2] matches [1, 2, ..]")[2..]
+    == ["[0]: expected 1, got 0", "[1]: expected 2, got 1"]
+  expect reasons_for("[0, 1, 2] matches [1, > 5]")[2..]
+    == ["[0]: expected 1, got 0", "[1]: expected > 5, got 1", "[2]: unexpected 2"]
+}
