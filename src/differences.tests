@@ -74,3 +74,132 @@ test "with no effort left, values still have differences exactly when they're un
   var spent = Effort { limit: 0, work: 1 }
   expect list("", exactly(a.value()), b.value(), edit spent).is_empty() == (a == b)
 }
+
+// Patterns for digits. They overlap, so that several items could often be the odd one.
+type Digit = Int where 0 <= it <= 3
+type Want = anything | just(Digit) | at_least(Digit)
+type Wants = List<Want> where it.size <= 6
+
+fn Want.pattern(self) -> Pattern<Value> {
+  match self {
+    :anything => :anything
+    :just(digit) => exactly(:number(digit))
+    :at_least(digit) => :compare(:at_least, :number(digit))
+  }
+}
+
+fn Want.accepts(self, number: Int) -> Bool {
+  match self {
+    :anything => true
+    :just(digit) => number == digit
+    :at_least(digit) => number >= digit
+  }
+}
+
+fn Want.example(self) -> Int {
+  if self is :just(digit) | :at_least(digit) { digit } else { 0 }
+}
+
+fn all_accept(wants: [Want], got: [Int]) -> Bool {
+  if wants.size != got.size { return false }
+  for at, want in wants {
+    if not want.accepts(got[at]) { return false }
+  }
+
+  true
+}
+
+// Tries leaving out each item in turn, and returns a line for each that would do.
+fn odd_items(path: Str, wants: List<Want>, got: List<Int>) -> List<Text> {
+  var lines = List<Text>()
+  for at, number in got {
+    if all_accept(wants, without(got, at)) { lines.push("{path}[{at}]: unexpected {number}") }
+  }
+
+  for at, want in wants {
+    if all_accept(without(wants, at), got) {
+      lines.push("{path}[{at}]: missing, expected {patterns.brief(want.pattern())}")
+    }
+  }
+
+  lines
+}
+
+fn without<T: Copy>(take items: List<T>, at: Int) -> List<T> {
+  _ = items.remove(at)
+  items
+}
+
+fn by_position(path: Str, wants: [Want], is_open: Bool, got: [Int]) -> List<Text> {
+  var lines = List<Text>()
+  for at, want in wants {
+    shown = patterns.brief(want.pattern())
+    if at >= got.size {
+      lines.push("{path}[{got.size}]: missing, expected {shown}")
+    } else if not want.accepts(got[at]) {
+      lines.push("{path}[{at}]: expected {shown}, got {got[at]}")
+    }
+  }
+
+  for at, number in got {
+    if at >= wants.size and not is_open { lines.push("{path}[{at}]: unexpected {number}") }
+  }
+
+  lines
+}
+
+// A change to a list that fits.
+type Slip = insert(u8, Digit) | remove(u8)
+type Slips = List<Slip> where it.size <= 3
+
+fn slipped(wants: [Want], slips: [Slip]) -> List<Int> {
+  var got = wants.map(want => want.example())
+  for slip in slips {
+    match slip {
+      :insert(place, digit) => got.insert(Int(place) % (got.size + 1), digit)
+      :remove(place) => if not got.is_empty() { _ = got.remove(Int(place) % got.size) }
+    }
+  }
+
+  got
+}
+
+// What a list is inside.
+type Shell = in_list | in_open_list | in_record
+type Shells = List<Shell> where it.size <= 3
+
+test "a list pattern has one difference if one item is odd, and else goes by position" (
+  wants: Wants,
+  slips: Slips,
+  shells: Shells,
+) {
+  is_open = each(false, true)
+  limit = each(1_000_000, 0)
+  got = slipped(wants, slips)
+  var pattern: Pattern<Value> = :list(wants.map(want => want.pattern()), is_open)
+  var value = values.of_list(got.map(number => Value.number(number))), path = ""
+  for shell in shells {
+    if shell is :in_record {
+      pattern = :record([("f", pattern)], false)
+      value = values.of_record(Map.of_pairs([("f", value)]))
+      path = ".f{path}"
+    } else {
+      pattern = :list([pattern], shell is :in_open_list)
+      value = values.of_list([value])
+      path = "[0]{path}"
+    }
+  }
+
+  var listing = Effort { limit, work: 1 }, measuring = Effort { limit, work: 1 }
+  found = list("x", pattern, value, edit listing)
+  odd = odd_items("x{path}", wants, got)
+  if is_open or limit == 0 or odd.is_empty() {
+    expect found == by_position("x{path}", wants, is_open, got)
+  } else {
+    expect found.size == 1 and odd.has(found[0])
+  }
+
+  if limit > 0 {
+    expect measure(pattern, value, edit measuring).count == found.size
+  }
+}
