@@ -57,7 +57,10 @@ LANGUAGE.md has the rules of the language itself.
   says. An item that has to be lined up counts for ten.
 - A report cuts a value at 160 bytes, and lists at most ten differences for a value, ten outstanding
   expectations and the last ten calls. A list's indexes are those of the value that was got.
-- Lists are lined up, so that one insertion is one difference. They're compared by position once a
-  report has lined up about 20,000,000 items and bytes, and so is a list pattern that has `any`, `..`
-  or a comparison in it.
+- Plain lists are lined up, so that one insertion is one difference.
+- A list pattern that has `any`, `..` or a comparison in it is compared by position, with one
+  exception. If it doesn't end in `..`, the list has one item more or one fewer, and all the others
+  fit in order, that item is the only difference. If several would do, any may be named.
+- All lists are compared by position once a report has lined up about 20,000,000 items and bytes. An
+  item that's only compared counts for a tenth of one.
 - Control characters in titles, file names and source lines are replaced when they're printed.

@@ -114,6 +114,7 @@ The rest is only tested:
   the same alone as in the full run; that a file's patterns, expectations and replies reach the
   ledger as written, and its verdicts reach the totals; that a check passes only if it reads as
   true; and how ties for the closest are broken.
+- On generated lists, that one item too many or too few is reported as one difference.
 - That no link which could hold scenarios is passed over in silence, on generated folders and, in
   test/links.sh, on real ones.
 - That the step limit bounds a run's work. Tests check what each kind of operation costs, and

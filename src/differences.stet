@@ -147,9 +147,27 @@ fn Findings.against_fields(
   }
 }
 
+// Compares by position, unless all that's wrong is one item too many or too few.
 fn Findings.against_items(edit self, wanted: [Pattern<Value>], is_open: Bool, got: [Value]) {
-  for index, pattern in wanted {
-    @against_part(:item(min(index, got.size)), pattern, got.get(index))
+  var head = 0
+  if not is_open and (got.size - wanted.size).abs() == 1 and not @effort.is_spent() {
+    shortest = min(wanted.size, got.size)
+    while head < shortest and patterns.fits(wanted[head], got[head], edit @effort.work) {
+      head += 1
+    }
+
+    // The odd item can't be after the first misfit. If an earlier one would do, so will that one.
+    if got.size > wanted.size {
+      if patterns.fit_in_turn(wanted[head..], got[head + 1..], edit @effort.work) {
+        return @against_part(:item(head), none, got[head])
+      }
+    } else if patterns.fit_in_turn(wanted[head + 1..], got[head..], edit @effort.work) {
+      return @against_part(:item(head), wanted[head], none)
+    }
+  }
+
+  for index in head..wanted.size {
+    @against_part(:item(min(index, got.size)), wanted[index], got.get(index))
   }
 
   if is_open { return }

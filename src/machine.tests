@@ -266,8 +266,9 @@ test "differences are located inside lists and records" {
     == [".e: missing, expected 3", ".a[0].b: expected 2, got 1", `["c d"]: unexpected 2`]
   expect differences_in("[0, 1, 2, 4, 5] == [1, 2, 3, 4, 5]")
     == ["[0]: unexpected 0", "[3]: missing, expected 3"]
-  expect differences_in(`{a: [1, 2], b: 0} matches {a: [> 1], ..}`)
-    == [".a[0]: expected > 1, got 1", ".a[1]: unexpected 2"]
+  expect differences_in(`{a: [1, 2], b: 0} matches {a: [> 1], ..}`) == [".a[0]: unexpected 1"]
+  expect differences_in(`{a: [1, 2], b: 0} matches {a: [> 2], ..}`)
+    == [".a[0]: expected > 2, got 1", ".a[1]: unexpected 2"]
 }
 
 // Runs a scenario that may call S.f(n), and has `;` for each line break.

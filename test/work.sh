@@ -106,6 +106,16 @@ expect_failure 'a long pattern that many calls missed' 'closest call: S.f(0)' <<
   for i in range(0, 100000) { S.f(i) }
 END
 
+expect_failure 'many list patterns that nearly fit one item later' 'a later one may be closer' <<END
+  let large = range(0, 3000000)
+  for i in range(0, 20000) { allow S.f([0, large, > 5]) }
+  S.f([1, 0, large, 5])
+END
+
+expect_failure 'one item more than a large list pattern' '[0]: unexpected -1' <<END
+  check [-1] + range(0, 50000) matches [$(seq -s , 0 49998), any]
+END
+
 # A search of this size is still complete, and so finds the last one.
 expect_failure 'a surprise among many documents' 'x.version: expected 1999, got -1' <<END
   let page = text(range(0, 1000))
