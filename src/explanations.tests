@@ -162,3 +162,28 @@ test "a list pattern that's open, or whose other items don't all fit, is compare
   expect reasons_for("[0, 1, 2] matches [1, > 5]")[2..]
     == ["[0]: expected 1, got 0", "[1]: expected > 5, got 1", "[2]: unexpected 2"]
 }
+
+test "unequal texts that may look equal have their first difference spelled out" {
+  expect reasons_for(`"Jos\u{e9}" == "Jose\u{301}"`) == [
+    "expected \"Jose\u{301}\", got \"Jos\u{e9}\""
+      + ` (first difference: expected \u{65}, got \u{e9})`,
+  ]
+  expect reasons_for(`{name: "Jose\u{301}"} == {name: "Jose"}`) == [
+    `expected: {name: "Jose"}`,
+    "     got: \{name: \"Jose\u{301}\"}",
+    ".name: expected \"Jose\", got \"Jose\u{301}\""
+      + ` (first difference: expected nothing, got \u{301})`,
+  ]
+  expect surprise_in(`allow Mail.send("ann@x.org", 0); Mail.send("\u{430}nn@x.org", 0)`)[1..] == [
+    "  to: expected \"ann@x.org\", got \"\u{430}nn@x.org\""
+      + ` (first difference: expected \u{61}, got \u{430})`,
+  ]
+}
+
+test "texts that differ in ASCII, fields' names and `text()` get no note on a character" {
+  expect reasons_for(`"caf\u{e9} 1" == "caf\u{e9} 2"`)
+    == ["expected \"caf\u{e9} 2\", got \"caf\u{e9} 1\""]
+  expect reasons_for(`{"\u{e9}": 1} == {"e\u{301}": 1}`)[2..]
+    == ["[\"e\u{301}\"]: missing, expected 1", "[\"\u{e9}\"]: unexpected 1"]
+  expect outcome_of(`check size(text(["e\u{301}"])) == 6`).is_pass()
+}
