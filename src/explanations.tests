@@ -187,3 +187,66 @@ test "texts that differ in ASCII, fields' names and `text()` get no note on a ch
     == ["[\"e\u{301}\"]: missing, expected 1", "[\"\u{e9}\"]: unexpected 1"]
   expect outcome_of(`check size(text(["e\u{301}"])) == 6`).is_pass()
 }
+
+// Characters of each width, with some that share their first bytes, and those on each side of the
+// end of ASCII.
+table Letter | code: Str | is_ascii: Bool {
+  e          | "65"      | true
+  line_feed  | "a"       | true
+  delete     | "7f"      | true
+  padding    | "80"      | false
+  e_grave    | "e8"      | false
+  e_acute    | "e9"      | false
+  accent     | "301"     | false
+  euro       | "20ac"    | false
+  grin       | "1f600"   | false
+  beam       | "1f601"   | false
+}
+
+type Letters = List<Letter> where it.size <= 3
+
+fn escaped(letter: Letter?) -> Text {
+  if letter is some(known) { "\\u\{{known.code}}" } else { "nothing" }
+}
+
+fn text_source(start: Str, letters: [Letter]) -> Text {
+  "\"{start}{letters.map(letter => escaped(letter)).join("")}\""
+}
+
+// Each way for a report to say that the text GOT isn't the text WANTED.
+const comparisons: List<Text> = [
+  `check GOT == WANTED`,
+  `check GOT matches WANTED`,
+  `check [1, GOT, 2] == [1, WANTED, 2]`,
+  `check {a: [GOT, 1]} matches {a: [WANTED, any], ..}`,
+  `allow Sms.ping() fails GOT; check Sms.ping() fails WANTED`,
+  `allow Sms.send(1, WANTED); Sms.send(1, GOT)`,
+  `expect Sms.send({a: WANTED}, 1); allow Sms.send(any, any); Sms.send({a: GOT}, 1)`,
+]
+
+test "any report of unequal texts names their first difference, just if it's outside ASCII" (
+  wanted: Letters,
+  got: Letters,
+  shared: Letter,
+) {
+  if wanted == got { return }
+  var first = 0
+  while wanted.get(first) == got.get(first) { first += 1 }
+  is_ascii = [wanted.get(first), got.get(first)].all(letter => letter?.is_ascii else true)
+  note = " (first difference: expected {escaped(wanted.get(first))}, got {escaped(got.get(first))})"
+
+  // Long texts are worded in another way.
+  for repeats in [0, 1, 36, 200] {
+    start = escaped(shared).repeat(repeats)
+    for comparison in comparisons {
+      setup = comparison
+        .replace("WANTED", text_source(start, wanted))
+        .replace("GOT", text_source(start, got))
+      outcome = outcome_of(setup)
+      details = (outcome.stop?.problem else outstanding(outcome)[0]).details
+      expect details.count(line => line.contains("first difference"))
+        == if is_ascii { 0 } else { 1 }
+      expect is_ascii or details[details.size - 1].ends_with(note)
+    }
+  }
+}
