@@ -53,6 +53,10 @@ FAIL  paying > adds a fee
 [LANGUAGE.md](LANGUAGE.md) has the whole language, and [examples/](examples) has a longer file that
 passes and one that shows the kinds of failure.
 
+Texts can look equal when they aren't. If two first differ at a character that's outside ASCII in
+either, the line that says so ends with both, as in `(first difference: expected \u{65}, got \u{e9})`,
+with `nothing` for a text that has ended there. Fields' names get no such note.
+
 ## Running it
 Build it with `stet release -o out/scenario`, and put out/ on your PATH.
 
@@ -114,7 +118,8 @@ The rest is only tested:
   the same alone as in the full run; that a file's patterns, expectations and replies reach the
   ledger as written, and its verdicts reach the totals; that a check passes only if it reads as
   true; and how ties for the closest are broken.
-- On generated lists, that one item too many or too few is reported as one difference.
+- On generated lists and texts, that one item too many or too few is reported as one difference, and
+  that a first difference outside ASCII is spelled out.
 - That no link which could hold scenarios is passed over in silence, on generated folders and, in
   test/links.sh, on real ones.
 - That the step limit bounds a run's work. Tests check what each kind of operation costs, and

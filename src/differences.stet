@@ -68,7 +68,9 @@ fn Findings.note(edit self, describe: fn() -> Text) {
 }
 
 fn mismatch(pattern: Pattern<Value>, value: Value) -> Text {
-  "expected {patterns.brief(pattern)}, got {value.brief()}"
+  line = "expected {patterns.brief(pattern)}, got {value.brief()}"
+  (:compare(:equal, :text(wanted)), :text(got)) = (pattern, value) else return line
+  line + character_note(wanted.value, got.value)
 }
 
 // An item of a list, or a field of a record.
@@ -102,7 +104,9 @@ fn Findings.against_pattern(edit self, pattern: Pattern<Value>, value: Value) {
         wanted.value.common_prefix(got.value).size + wanted.value.common_suffix(got.value).size
       @extent.shared_bytes += shared
       @effort.work += shared
-      @note(() => text_difference(wanted.value, got.value))
+      @note(
+        () => text_difference(wanted.value, got.value) + character_note(wanted.value, got.value)
+      )
     }
     else => @note(() => mismatch(pattern, value))
   }
@@ -291,4 +295,18 @@ fn excerpt(text: Str, same: Str) -> Text {
   opener = if lead.size < same.size { "..." } else { "" }
   closer = if shown.size < rest.size { "..." } else { "" }
   "{opener}{values.quote(lead + shown)}{closer}"
+}
+
+// Outside ASCII, different characters can look alike, so this spells out the first two that differ.
+// It's empty if neither is outside ASCII.
+fn character_note(wanted: Str, got: Str) -> Text {
+  same = wanted.common_prefix(got)
+  wanted_char = wanted.trim_prefix(same).chars.first()
+  got_char = got.trim_prefix(same).chars.first()
+  if [wanted_char, got_char].all(char => char is none | some('\u{0}'..='\u{7f}')) { return "" }
+  " (first difference: expected {spelled(wanted_char)}, got {spelled(got_char)})"
+}
+
+fn spelled(char: Char?) -> Text {
+  if char is some(known) { values.escape(known) } else { "nothing" }
 }

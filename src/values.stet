@@ -231,16 +231,14 @@ pub fn quote(text: Str) -> Text {
       '\n' => out.add("\\n")
       '\r' => out.add("\\r")
       '\t' => out.add("\\t")
-      else => if is_visible(char) {
-        out.push_char(char)
-      } else {
-        out.add("\\u\{{Int(char).hex(1)}}")
-      }
+      else => if is_visible(char) { out.push_char(char) } else { out.add(escape(char)) }
     }
   }
 
   out + "\""
 }
+
+pub fn escape(char: Char) -> Text { "\\u\{{Int(char).hex(1)}}" }
 
 fn is_visible(char: Char) -> Bool {
   unicode.is_printable(char) and not unicode.is_default_ignorable(char)
