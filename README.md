@@ -66,8 +66,9 @@ Build it with `stet release -o out/scenario`, and put out/ on your PATH.
     scenario examples/checkout.scn --line 66       # the scenario around this line
     scenario examples/checkout.scn --line 91,95    # one scenario, with one of its example rows
 
-It exits with 0 if every run passed, and 1 if any failed. It exits with 2 for a wrong option, for a
-file that couldn't be read or understood (the others still run), or if there was nothing to run.
+It exits with 0 if every run passed, and 1 if any failed. It exits with 2 for a wrong option, if there
+was nothing to run, or for a file that couldn't be read or understood. The other files still run, and
+the code is 2 even if one of their runs fails.
 
 A search doesn't follow a link to a folder. It reports the link, which counts as a file that couldn't
 be run. To run what's there, name the link too, as in `scenario specs specs/billing`. If the link
@@ -107,7 +108,8 @@ These are proved too:
 - Neither search is cut short until the work that it has counted is over the report's limit.
 - The function that lists how a call's arguments differ is never given an expectation of zero calls.
   What a report says of one instead is only tested.
-- The exit code is 0 exactly when the totals have a pass, no failure and no bad file.
+- The exit code is 0 exactly when the totals have a pass, no failure and no bad file. It's 1 exactly
+  when they have a failure and no bad file, and otherwise it's 2.
 
 The compiler checks that a run can't reach a file, the clock or anything else outside, or change
 what another run reads. Runs do share the machine's memory (see [Limits](LANGUAGE.md#limits)). The

@@ -64,6 +64,26 @@ test "a file that can't be run exits with 2, and the others still run" with scen
   })
 }
 
+test "a file that can't be run exits with 2 even if another run failed" with scenarios {
+  stdout = `
+    FAIL  sums
+          check failed
+            expected 3, got 2
+            at fails.scn:2: check 1 + 1 == 3
+          rerun: scenario fails.scn --line 1
+
+    0 passed, 1 failed, 1 file couldn't be run
+
+    `
+  stderr = "bad.scn:2:9: there's no variable `totl` here\n"
+  with_tool(() => {
+    write_file("fails.scn", "scenario \"sums\" \{\n  check 1 + 1 == 3\n}\n")
+    write_file("bad.scn", "scenario \"typo\" \{\n  check totl == 3\n}\n")
+    expect run_command(each("fails.scn bad.scn", "bad.scn fails.scn"))
+      == CommandResult { exit_code: 2, stdout, stderr }
+  })
+}
+
 test "running nothing isn't a success" with scenarios {
   with_tool(() => {
     write_file("empty.scn", "")
