@@ -1,21 +1,7 @@
 # Notes
 
 ## Open questions about the spec
-- **Which order chooses between expectations?** The spec only asks for a stated one. A call goes to
-  an expectation that's still owed calls, then to the innermost scenario's, then to the one declared
-  first. So an outer `expect` gets its calls before an inner `allow` does. The choice is made at the
-  call, since its reply is needed then, and isn't revisited even if another would have passed.
-- **Can an inner scenario lift an outer `never`?** No. A call that fits a `never` fails whatever else
-  would take it, since a surprising failure does less harm than a surprising pass.
-- **What about code that never ends?** The spec gives no limits, but one runaway scenario would take
-  the results of all the others with it. So each run has limits, which count work and not time.
-- **May a report settle for an expectation that isn't the closest?** Only when the report's
-  searches together would take more work than a whole run may do by default, and then it says so.
-  Otherwise one report could hold up the other results for hours. The verdict is the same either way.
-- **Should a run's memory have a limit of its own?** Only the step limit bounds it, so a run that
-  hoards values can take about 6.5 GB. A machine that runs out would lose the later scenarios'
-  results too. A limit on all that a run builds would prevent that, but would also stop some long
-  runs that hold little at a time.
+None.
 
 ## Rules that must always hold
 1. A scenario gives the same result alone as it does in the full run.
@@ -45,6 +31,14 @@ LANGUAGE.md has the rules of the language itself.
   wrong names are. Either stops the whole file, even if `--line` or `--only` selects another part.
 - A scenario with no checks and no expectations passes, if it makes no call and raises nothing.
 - `--line` needs a single file. Several lines narrow the selection, and so does adding `--only`.
+- A call goes to an expectation that's still owed calls, then to the innermost scenario's, then to
+  the one declared first. So an outer `expect` gets its calls before an inner `allow` does. The choice
+  is made at the call, and isn't revisited even if another would have passed.
+- An inner scenario can't lift an outer `never`. A call that fits one fails, whatever else would take
+  it.
+- Each run has limits, which count work and not time.
+- Memory has no limit of its own. Only the step limit bounds it, so a run that hoards values can take
+  about 6.5 GB, and a machine that runs out loses the later scenarios' results too.
 - The closest expectation is a `never` that fits. Otherwise it's of the call's operation, or failing
   that, of one with the same service or name. Among those, a `never` comes last. Then it's chosen by
   the fewest wrong arguments, the fewest differences inside them, the most alike texts at any depth,
@@ -54,7 +48,8 @@ LANGUAGE.md has the rules of the language itself.
 - The closest call to an outstanding expectation is one of its operation that went elsewhere. It's
   chosen by its arguments in the same way, then by being made after the declaration, then the first.
 - One report's searches stop after about 100,000,000 items and bytes in all, whatever `--max-steps`
-  says. An item that has to be lined up counts for ten.
+  says. An item that has to be lined up counts for ten. The report then settles for the closest so
+  far, and says so. The verdict is the same either way.
 - A report cuts a value at 160 bytes, and lists at most ten differences for a value, ten outstanding
   expectations and the last ten calls. A list's indexes are those of the value that was got.
 - Plain lists are lined up, so that one insertion is one difference.

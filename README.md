@@ -75,6 +75,9 @@ be run. To run what's there, name the link too, as in `scenario specs specs/bill
 leads outside the folder, the report comes after a line from Stet's runtime, whose advice about
 package.stet you can ignore.
 
+A failure's `rerun:` line is wrong for a file whose name has control characters, such as a tab, or
+bytes that aren't valid UTF-8. Type such a name yourself.
+
 ## Which expectation a call satisfies
 If the call fits an expectation of zero calls, such as a `never`, it fails. Otherwise, of the
 expectations that fit it, have room for another call and aren't out of turn in their sequence, it
